@@ -1,0 +1,14 @@
+# Notes
+
+## Open questions
+- **In what order do the servers go around the circle?** The spec doesn't say. Clients that used different orders would unbalance the load without anyone noticing, and discovery services seldom promise one, so the servers are sorted by name. The price is that a client gets servers with neighboring names, which may share a rack. Ordering by a hash of the name would scatter them, but nobody could then predict or steer a subset.
+- **May clients take arcs of different widths?** I decided not, since one width for all is what makes the load exact. The price is that one very heavy server widens everyone's arc, so others get far more servers than the minimum.
+
+## Rules that must always hold
+1. My fractions add up to exactly one.
+2. When all clients send equal traffic, each server's combined share is exactly its share of the weight. So a server of weight 0 gets nothing.
+3. I get at least the minimum number of different servers if that many have positive weight, and otherwise all that have.
+4. My arc is no wider than it takes to give every client that minimum.
+5. Clients that know the same servers agree, whatever order each heard of them in.
+6. My picks go only to my own servers, and as often as my fractions say.
+7. After I open and close what I'm told to, I'm connected to just my new servers, and no connection that I still need was closed.
