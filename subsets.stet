@@ -13,6 +13,7 @@ pub data Server { name: Text, weight: Int = 1 }
 
 pub type Problem =
   | no_clients
+  | negative_minimum
   | negative_weight(Text)
   | duplicate_server(Text)
   | no_servers
@@ -22,6 +23,7 @@ Problem is Shown {
   fn text(self) -> Text {
     match self {
       :no_clients => "there has to be at least one client"
+      :negative_minimum => "the minimum number of servers can't be negative"
       :negative_weight(name) => "server {name} has a negative weight"
       :duplicate_server(name) => "server {name} is listed more than once"
       :no_servers => "no server has a positive weight"
@@ -37,20 +39,28 @@ pub type Ring {
   pub readonly servers: List<Server>,
   pub readonly total_weight: Int,
   pub readonly clients: Int,
+  // The minimum that was asked for, or the number of servers if that's less.
+  pub readonly minimum: Int,
+  // The number of slots in each client's arc.
+  pub readonly width: Int,
   // Server i stretches from edges[i] up to edges[i + 1].
   edges: List<Int>,
 }
 
-// Lays out the servers, which may be given in any order.
-pub fn Ring.new(servers: [Server], clients: Int) -> Ring fails Problem {
+// Lays out the servers, which may be given in any order, and chooses the narrowest arc with which
+// every client reaches `minimum` of them.
+pub fn Ring.new(servers: [Server], clients: Int, minimum: Int) -> Ring fails Problem {
   if clients < 1 { fail :no_clients }
+  if minimum < 0 { fail :negative_minimum }
   active = active_servers(servers)
   if active.is_empty() { fail :no_servers }
   total_weight = add_weights(active) else fail :too_large
   if total_weight.checked_mul(clients) is none { fail :too_large }
 
   edges = edges_of(active, clients)
-  Ring { servers: active, total_weight, clients, edges }
+  reach = min(minimum, active.size)
+  width = narrowest_width(edges, total_weight, clients, reach)
+  Ring { servers: active, total_weight, clients, minimum: reach, width, edges }
 }
 
 // Checks the list, and returns the servers that take traffic, in the order that all clients share.
@@ -75,4 +85,28 @@ fn edges_of(servers: [Server], clients: Int) -> List<Int> {
   var edges: List<Int> = [0]
   for i, server in servers { edges.push(edges[i] + server.weight * clients) }
   edges
+}
+
+// Of the clients whose arcs start on one server, the first has the farthest to go. So this only has
+// to look at one client for each server, however many clients there are.
+fn narrowest_width(edges: [Int], slot: Int, clients: Int, reach: Int) -> Int {
+  var width = 1
+  if reach == 0 { return width }
+  for first in 0..edges.size - 1 {
+    width = max(width, width_needed(edges, slot, clients, first, first + reach - 1))
+  }
+
+  width
+}
+
+// Returns how many slots it takes to get onto server `last`, for the first client whose arc starts
+// at or after the start of server `first`. Past the end of the list, `last` goes around again.
+fn width_needed(edges: [Int], slot: Int, clients: Int, first: Int, last: Int) -> Int {
+  count = edges.size - 1
+  position = edges[first].ceil_div(slot)
+  if last < count {
+    edges[last] / slot - position + 1
+  } else {
+    clients - position + edges[last - count] / slot + 1
+  }
 }

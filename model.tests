@@ -1,0 +1,26 @@
+// A slow, plain version of the spec, which walks around the circle one cell at a time. It calls
+// nothing in the package.
+
+// Returns how many cells of each server are in one client's arc.
+pub fn cells_in_arc(weights: [Int], clients: Int, width: Int, position: Int) -> List<Int> {
+  var circle = List<Int>()
+  for server, weight in weights { circle.grow_by(weight * clients, server) }
+
+  slot = circle.size / clients
+  var cells = List.filled(weights.size, 0)
+  for step in 0..width * slot { cells[circle[(position * slot + step) % circle.size]] += 1 }
+  cells
+}
+
+// Widens the arcs until every client has enough servers.
+pub fn narrowest_width(weights: [Int], clients: Int, minimum: Int) -> Int {
+  wanted = min(minimum, weights.count(weight => weight > 0))
+  var width = 1
+  for position in 0..clients {
+    while cells_in_arc(weights, clients, width, position).count(cells => cells > 0) < wanted {
+      width += 1
+    }
+  }
+
+  width
+}
