@@ -18,6 +18,7 @@ pub type Problem =
   | duplicate_server(Text)
   | no_servers
   | too_large
+  | position_out_of_range(Int)
 
 Problem is Shown {
   fn text(self) -> Text {
@@ -28,6 +29,7 @@ Problem is Shown {
       :duplicate_server(name) => "server {name} is listed more than once"
       :no_servers => "no server has a positive weight"
       :too_large => "the total weight times the number of clients has to be less than 2^63"
+      :position_out_of_range(n) => "position {n} isn't from 0 to one less than the client count"
     }
   }
 }
@@ -61,6 +63,46 @@ pub fn Ring.new(servers: [Server], clients: Int, minimum: Int) -> Ring fails Pro
   reach = min(minimum, active.size)
   width = narrowest_width(edges, total_weight, clients, reach)
   Ring { servers: active, total_weight, clients, minimum: reach, width, edges }
+}
+
+// Returns the servers of the client at `position`, which counts from 0.
+pub fn Ring.subset(self, position: Int) -> Subset fails Problem {
+  if position < 0 or position >= @clients { fail :position_out_of_range(position) }
+
+  // The arc is in two pieces, and the second is empty unless it passes the end of the circle.
+  slots_before_end = min(@width, @clients - position)
+  start = position * @total_weight
+  end = (position + slots_before_end) * @total_weight
+  wrapped_end = (@width - slots_before_end) * @total_weight
+
+  var shares = List<Share>()
+  for i, server in @servers {
+    from = @edges[i]
+    to = @edges[i + 1]
+    parts = overlap(from, to, start, end) + overlap(from, to, 0, wrapped_end)
+    if parts > 0 { shares.push(Share { server: server.name, parts }) }
+  }
+
+  Subset { shares, total_parts: @width * @total_weight }
+}
+
+// A server gets exactly `parts / total_parts` of a client's traffic.
+pub data Share { server: Text, parts: Int }
+
+// One client's servers, and how it divides its traffic among them.
+pub type Subset {
+  // In order of name. Each has at least one part.
+  pub readonly shares: List<Share>,
+  // The denominator of the fractions, which is the same for all of a ring's clients.
+  pub readonly total_parts: Int,
+}
+
+// Returns the servers' names, in order.
+pub fn Subset.servers(self) -> List<Text> { @shares.map(share => share.server) }
+
+// Returns the numerator of a server's fraction, which is 0 if it isn't one of this client's.
+pub fn Subset.parts_of(self, server: Str) -> Int {
+  @shares.first_where(share => share.server == server)?.parts else 0
 }
 
 // Checks the list, and returns the servers that take traffic, in the order that all clients share.
@@ -109,4 +151,9 @@ fn width_needed(edges: [Int], slot: Int, clients: Int, first: Int, last: Int) ->
   } else {
     clients - position + edges[last - count] / slot + 1
   }
+}
+
+// Returns the length that two stretches of a line have in common.
+fn overlap(from: Int, to: Int, start: Int, end: Int) -> Int {
+  max(min(to, end) - max(from, start), 0)
 }

@@ -69,3 +69,82 @@ test "the width agrees with the model" (drawn: Weights, clients: Clients, minimu
   weights = drawn.map(weight => Int(weight))
   expect width_for(weights, clients, minimum) == model.narrowest_width(weights, clients, minimum)
 }
+
+test "the shares agree with the model" (drawn: Weights, clients: Clients, minimum: Minimum) {
+  weights = drawn.map(weight => Int(weight))
+  servers = weighing(weights)
+  ring = Ring(servers, clients, minimum)
+  for position in 0..clients {
+    cells = model.cells_in_arc(weights, clients, ring.width, position)
+    expected = List.filled_by(cells.size, i => Share { server: servers[i].name, parts: cells[i] })
+    expect ring.subset(position).shares == expected.filter(share => share.parts > 0)
+  }
+}
+
+// Returns each client's shares as text, such as "a:2 b:1".
+fn describe(weights: [Int], clients: Int, minimum: Int) -> List<Text> {
+  ring = Ring(weighing(weights), clients, minimum)
+  List.filled_by(clients, position => {
+    ring.subset(position).shares.map(share => "{share.server}:{share.parts}").join(" ")
+  })
+}
+
+test describe {
+  [1, 1, 1], 2, 2 => ["a:2 b:1", "b:1 c:2"]
+  [1, 1, 1], 3, 2 => ["a:3 b:3", "b:3 c:3", "a:3 c:3"]
+  [5, 0, 2], 1, 1 => ["a:5 c:2"]
+  // The second and third clients' arcs leave "a", and come around to it again.
+  [3, 1], 4, 2    => ["a:12 b:4", "a:12 b:4", "a:12 b:4", "a:12 b:4"]
+}
+
+test "a position has to be one of the clients'" {
+  ring = Ring(weighing([1, 1]), clients: 3, minimum: 1)
+  position = each(-1, 3, Int.min_value(), Int.max_value())
+  expect ring.subset(position) fails :position_out_of_range(position)
+}
+
+// Checks the spec's three promises for a whole fleet, without using the ring's own numbers.
+fn expect_promises(weights: [Int], clients: Int, minimum: Int) {
+  servers = weighing(weights)
+  ring = Ring(servers, clients, minimum)
+  fleet = List.filled_by(clients, position => ring.subset(position))
+  whole = fleet[0].total_parts
+  for subset in fleet {
+    expect subset.total_parts == whole and subset.shares.sum(share => share.parts) == whole
+    expect Set.of(subset.servers()).size >= min(minimum, weights.count(weight => weight > 0))
+  }
+
+  for server in servers {
+    var combined: i128 = 0
+    for subset in fleet { combined += subset.parts_of(server.name) }
+    expect combined * weights.sum() == i128(server.weight) * clients * whole
+  }
+}
+
+test "the promises hold in every small fleet" {
+  for a in 0..4 {
+    for b in 0..4 {
+      for c in 1..4 {
+        for clients in 1..8 {
+          for minimum in 0..6 { expect_promises([a, b, c, 1], clients, minimum) }
+        }
+      }
+    }
+  }
+}
+
+test "the promises hold for very uneven weights" (drawn: [u32; 6], clients: u8, minimum: Minimum) {
+  expect_promises(drawn.map(weight => Int(weight)) + [1], Int(clients) + 1, minimum)
+}
+
+test "nothing overflows on the longest circle" {
+  most = Int.max_value()
+  expect_promises([most - 1, 1], clients: 1, minimum: 2)
+  expect_promises([1, most / 2 - 2, 1], clients: 2, minimum: each(0..4))
+
+  ring = Ring(weighing([3, 4]), clients: most / 7, minimum: 2)
+  subset = ring.subset(each(0, most / 14, most / 7 - 1))
+  expect subset.servers() == ["a", "b"]
+  expect subset.parts_of("a") + subset.parts_of("b") == subset.total_parts
+  expect Ring(weighing([1]), clients: most, minimum: 1).subset(most - 1).parts_of("a") == 1
+}
