@@ -83,7 +83,7 @@ pub fn Ring.subset(self, position: Int) -> Subset fails Problem {
     if parts > 0 { shares.push(Share { server: server.name, parts }) }
   }
 
-  Subset { shares, total_parts: @width * @total_weight }
+  subset_of(shares)
 }
 
 // A server gets exactly `parts / total_parts` of a client's traffic.
@@ -95,6 +95,18 @@ pub type Subset {
   pub readonly shares: List<Share>,
   // The denominator of the fractions, which is the same for all of a ring's clients.
   pub readonly total_parts: Int,
+  // The running totals of the parts, for a binary search.
+  ends: List<Int>,
+}
+
+fn subset_of(take shares: List<Share>) -> Subset {
+  var total_parts = 0, ends = List<Int>()
+  for share in shares {
+    total_parts += share.parts
+    ends.push(total_parts)
+  }
+
+  Subset { shares, total_parts, ends }
 }
 
 // Returns the servers' names, in order.
@@ -103,6 +115,18 @@ pub fn Subset.servers(self) -> List<Text> { @shares.map(share => share.server) }
 // Returns the numerator of a server's fraction, which is 0 if it isn't one of this client's.
 pub fn Subset.parts_of(self, server: Str) -> Int {
   @shares.first_where(share => share.server == server)?.parts else 0
+}
+
+// Picks the server for a request. All 64 bits have to be random, since it's the high ones that
+// decide. Each server's chance is then within 2^-64 of its fraction.
+pub fn Subset.pick(self, random: u64) -> Str { @server_at(Int(random.mul_high(u64(@total_parts)))) }
+
+// Returns the server that has one of the parts, which are numbered from 0 in the order of `shares`.
+// If `part` is drawn evenly from 0..total_parts, each server's chance is exactly its fraction.
+pub fn Subset.server_at(self, part: Int) -> Str {
+  require 0 <= part < @total_parts
+
+  @shares[@ends.partition_point(end => end <= part)].server
 }
 
 // Checks the list, and returns the servers that take traffic, in the order that all clients share.

@@ -148,3 +148,43 @@ test "nothing overflows on the longest circle" {
   expect subset.parts_of("a") + subset.parts_of("b") == subset.total_parts
   expect Ring(weighing([1]), clients: most, minimum: 1).subset(most - 1).parts_of("a") == 1
 }
+
+test "each server is at as many parts as it has" (
+  drawn: Weights,
+  clients: Clients,
+  minimum: Minimum,
+) {
+  ring = Ring(weighing(drawn.map(weight => Int(weight))), clients, minimum)
+  for position in 0..clients {
+    subset = ring.subset(position)
+    var tally = Map<Text, Int>()
+    for part in 0..subset.total_parts { tally.increment(subset.server_at(part)) }
+    expect tally == Map.of(subset.shares, share => (share.server, share.parts))
+  }
+}
+
+fn picked(weights: [Int], number: u64) -> Text {
+  Ring(weighing(weights), clients: 1, minimum: 1).subset(0).pick(number)
+}
+
+test picked {
+  [1, 0, 3], 0                                    => "a"
+  [1, 0, 3], 0x3fff_ffff_ffff_ffff                => "a"
+  [1, 0, 3], 0x4000_0000_0000_0000                => "c"
+  [1, 0, 3], 0xffff_ffff_ffff_ffff                => "c"
+  // Even one part in 2^63 can be picked.
+  [Int.max_value() - 1, 1], 0xffff_ffff_ffff_fffd => "a"
+  [Int.max_value() - 1, 1], 0xffff_ffff_ffff_fffe => "b"
+}
+
+test "evenly spread random numbers load the servers by weight" {
+  weights = [3, 1, 0, 2, 2]
+  ring = Ring(weighing(weights), clients: 4, minimum: 2)
+  var requests = Map<Text, Int>()
+  for position in 0..4 {
+    subset = ring.subset(position)
+    for step in 0..256 { requests.increment(subset.pick(u64(step) << 56)) }
+  }
+
+  expect requests == Map.of_pairs([("a", 384), ("b", 128), ("d", 256), ("e", 256)])
+}
