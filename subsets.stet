@@ -129,6 +129,27 @@ pub fn Subset.server_at(self, part: Int) -> Str {
   @shares[@ends.partition_point(end => end <= part)].server
 }
 
+// The connections to open and to close. Open first, so that there's always somewhere to send.
+pub data Changes { open: List<Text>, close: List<Text> }
+
+// Lists what takes a client from the connections that it has to this subset's. After a resize, pass
+// the old subset's `servers()`, or the connections that are really open, in any order. A server
+// whose fraction has only changed keeps its connection.
+pub fn Subset.changes_from(self, connected: [Text]) -> Changes {
+  wanted = @servers()
+  Changes { open: missing_from(connected, wanted), close: missing_from(wanted, connected) }
+}
+
+// Returns each of the candidates that isn't in `names`, once.
+fn missing_from(names: [Text], candidates: [Text]) -> List<Text> {
+  var seen = Set.of(names), missing = List<Text>()
+  for name in candidates {
+    if seen.add(name) { missing.push(name) }
+  }
+
+  missing
+}
+
 // Checks the list, and returns the servers that take traffic, in the order that all clients share.
 fn active_servers(servers: [Server]) -> List<Server> fails Problem {
   sorted = servers.sorted_by(server => server.name[..])

@@ -188,3 +188,34 @@ test "evenly spread random numbers load the servers by weight" {
 
   expect requests == Map.of_pairs([("a", 384), ("b", 128), ("d", 256), ("e", 256)])
 }
+
+test "a resize opens and closes only what differs" {
+  before = Ring(weighing([1, 1, 1, 1]), clients: 4, minimum: 2).subset(2)
+  after = Ring(weighing([1, 1, 1, 1, 1, 1]), clients: 4, minimum: 2).subset(2)
+  expect before.servers() == ["c", "d"]
+  expect after.changes_from(before.servers()) == Changes { open: ["e"], close: ["c"] }
+}
+
+test "a new fraction needs no new connection" {
+  before = Ring(weighing([1, 1]), clients: 1, minimum: 2).subset(0)
+  after = Ring(weighing([1, 9]), clients: 1, minimum: 2).subset(0)
+  expect after.changes_from(before.servers()) == Changes { open: [], close: [] }
+}
+
+test "the connections may be none, unsorted, repeated or to servers that have gone" {
+  subset = Ring(weighing([1, 0, 1]), clients: 1, minimum: 2).subset(0)
+  expect subset.changes_from([]) == Changes { open: ["a", "c"], close: [] }
+  expect subset.changes_from(["z", "c", "b", "z", "c"])
+    == Changes { open: ["a"], close: ["z", "b"] }
+}
+
+test "following the changes tracks any run of resizes" (fleets: List<(Weights, Clients, Minimum)>) {
+  var connected = Set<Text>()
+  for (drawn, clients, minimum) in fleets {
+    subset = Ring(weighing(drawn.map(weight => Int(weight))), clients, minimum).subset(clients / 2)
+    changes = subset.changes_from(connected.keys())
+    for name in changes.open { expect connected.add(name) }
+    for name in changes.close { expect connected.swap_remove(name) }
+    expect connected == Set.of(subset.servers())
+  }
+}
