@@ -48,10 +48,32 @@ pub type Ring {
   // Server i stretches from edges[i] up to edges[i + 1].
   edges: List<Int>,
 }
+  claim is_in_name_order(@servers) and every server in @servers { server.weight > 0 }
+  claim @clients >= 1 and @total_weight >= 1 and @total_weight * @clients <= Int.max_value()
+  claim @total_weight == @servers.sum(server => server.weight)
+  claim are_edges_of(@edges, @servers, @clients)
+  claim is_circle(@edges, @total_weight, @clients)
+  claim 0 <= @minimum <= @servers.size and 1 <= @width <= @clients
 
 // Lays out the servers, which may be given in any order, and chooses the narrowest arc with which
 // every client reaches `minimum` of them.
 pub fn Ring.new(servers: [Server], clients: Int, minimum: Int) -> Ring fails Problem {
+  spec weight = servers.sum(server => server.weight)
+
+  claim succeeds
+    == (clients >= 1
+      and minimum >= 0
+      and is_well_formed(servers)
+      and 1 <= weight
+      and weight * clients <= Int.max_value())
+
+  claim if succeeds {
+    are_active_of(result.servers, servers)
+      and result.total_weight == weight
+      and result.clients == clients
+      and result.minimum == min(minimum, servers.count(server => server.weight > 0))
+  }
+
   if clients < 1 { fail :no_clients }
   if minimum < 0 { fail :negative_minimum }
   active = active_servers(servers)
@@ -152,6 +174,13 @@ fn missing_from(names: [Text], candidates: [Text]) -> List<Text> {
 
 // Checks the list, and returns the servers that take traffic, in the order that all clients share.
 fn active_servers(servers: [Server]) -> List<Server> fails Problem {
+  claim succeeds == is_well_formed(servers)
+  claim if succeeds { is_in_name_order(result) and are_active_of(result, servers) }
+  claim if succeeds { result.size == servers.count(server => server.weight > 0) }
+  claim if succeeds {
+    result.sum(server => server.weight) == servers.sum(server => server.weight)
+  }
+
   sorted = servers.sorted_by(server => server.name[..])
   for i, server in sorted {
     if server.weight < 0 { fail :negative_weight(server.name) }
@@ -163,20 +192,40 @@ fn active_servers(servers: [Server]) -> List<Server> fails Problem {
 
 // Returns none if the total doesn't fit in an Int.
 fn add_weights(servers: [Server]) -> Int? {
+  proved require every server in servers { server.weight > 0 }
+  claim (result is none) == (servers.sum(server => server.weight) > Int.max_value())
+  claim if result is some(sum) { sum == servers.sum(server => server.weight) }
+
   var total = 0
   for server in servers { total = try total.checked_add(server.weight) }
   total
 }
 
 fn edges_of(servers: [Server], clients: Int) -> List<Int> {
+  spec weight = servers.sum(server => server.weight)
+
+  proved require clients >= 1 and weight * clients <= Int.max_value()
+  proved require every server in servers { server.weight > 0 }
+  claim are_edges_of(result, servers, clients) and is_circle(result, weight, clients)
+
   var edges: List<Int> = [0]
-  for i, server in servers { edges.push(edges[i] + server.weight * clients) }
+  for i, server in servers {
+    invariant are_edges_of(edges, servers[..i], clients)
+    invariant is_circle(edges, servers[..i].sum(each => each.weight), clients)
+
+    edges.push(edges[i] + server.weight * clients)
+  }
+
   edges
 }
 
 // Of the clients whose arcs start on one server, the first has the farthest to go. So this only has
 // to look at one client for each server, however many clients there are.
 fn narrowest_width(edges: [Int], slot: Int, clients: Int, reach: Int) -> Int {
+  proved require is_circle(edges, slot, clients) and slot >= 1 and clients >= 1
+  proved require 0 <= reach < edges.size
+  claim 1 <= result <= clients
+
   var width = 1
   if reach == 0 { return width }
   for first in 0..edges.size - 1 {
@@ -189,6 +238,10 @@ fn narrowest_width(edges: [Int], slot: Int, clients: Int, reach: Int) -> Int {
 // Returns how many slots it takes to get onto server `last`, for the first client whose arc starts
 // at or after the start of server `first`. Past the end of the list, `last` goes around again.
 fn width_needed(edges: [Int], slot: Int, clients: Int, first: Int, last: Int) -> Int {
+  proved require is_circle(edges, slot, clients) and slot >= 1 and clients >= 1
+  proved require 0 <= first < edges.size - 1 and first <= last < first + edges.size - 1
+  claim result <= clients
+
   count = edges.size - 1
   position = edges[first].ceil_div(slot)
   if last < count {
@@ -201,4 +254,41 @@ fn width_needed(edges: [Int], slot: Int, clients: Int, first: Int, last: Int) ->
 // Returns the length that two stretches of a line have in common.
 fn overlap(from: Int, to: Int, start: Int, end: Int) -> Int {
   max(min(to, end) - max(from, start), 0)
+}
+
+// The claims above are written in terms of these definitions, which are never compiled.
+
+// No weight is negative, and no name is listed twice.
+pub spec fn is_well_formed(servers: [Server]) -> Bool {
+  every i, server in servers {
+    server.weight >= 0 and every j in 0..i { servers[j].name != server.name }
+  }
+}
+
+// Whether `active` has just those of the servers whose weight is positive.
+pub spec fn are_active_of(active: [Server], servers: [Server]) -> Bool {
+  (every server in active { server.weight > 0 and servers.has(server) })
+    and every server in servers { server.weight <= 0 or active.has(server) }
+}
+
+spec fn is_in_name_order(servers: [Server]) -> Bool {
+  every i in 0..servers.size {
+    every j in 0..i { servers[j].name < servers[i].name }
+  }
+}
+
+// Each server's stretch is as long as its weight times the number of clients.
+spec fn are_edges_of(edges: [Int], servers: [Server], clients: Int) -> Bool {
+  edges.size == servers.size + 1
+    and every i, server in servers { edges[i + 1] - edges[i] == server.weight * clients }
+}
+
+// The edges rise from 0 to the end of the last client's slot.
+spec fn is_circle(edges: [Int], slot: Int, clients: Int) -> Bool {
+  edges.size >= 1
+    and edges[0] == 0
+    and edges[edges.size - 1] == slot * clients
+    and every i in 0..edges.size {
+      every j in 0..i { edges[j] < edges[i] }
+    }
 }
