@@ -89,6 +89,18 @@ pub fn Ring.new(servers: [Server], clients: Int, minimum: Int) -> Ring fails Pro
 
 // Returns the servers of the client at `position`, which counts from 0.
 pub fn Ring.subset(self, position: Int) -> Subset fails Problem {
+  claim succeeds == (0 <= position < @clients)
+  claim if succeeds { result.total_parts == @width * @total_weight }
+  claim if succeeds {
+    every i, server in @servers { result.parts_of(server.name) == @length_in_arc(i, position) }
+  }
+
+  claim if succeeds {
+    every share in result.shares {
+      any server in @servers { server.name == share.server }
+    }
+  }
+
   if position < 0 or position >= @clients { fail :position_out_of_range(position) }
 
   // The arc is in two pieces, and the second is empty unless it passes the end of the circle.
@@ -99,9 +111,22 @@ pub fn Ring.subset(self, position: Int) -> Subset fails Problem {
 
   var shares = List<Share>()
   for i, server in @servers {
+    invariant shares.sum(share => share.parts)
+      == overlap(0, @edges[i], start, end) + overlap(0, @edges[i], 0, wrapped_end)
+    invariant are_distinct_shares(shares)
+    invariant every share in shares {
+      any j in 0..i { @servers[j].name == share.server }
+    }
+
+    invariant every j in 0..i {
+      parts_in(shares, @servers[j].name) == @length_in_arc(j, position)
+    }
+
     from = @edges[i]
     to = @edges[i + 1]
     parts = overlap(from, to, start, end) + overlap(from, to, 0, wrapped_end)
+    prove parts == @length_in_arc(i, position)
+    prove every share in shares { share.server < server.name }
     if parts > 0 { shares.push(Share { server: server.name, parts }) }
   }
 
@@ -120,10 +145,21 @@ pub type Subset {
   // The running totals of the parts, for a binary search.
   ends: List<Int>,
 }
+  // The fractions add up to exactly one.
+  claim @total_parts >= 1 and @shares.sum(share => share.parts) == @total_parts
+  claim are_distinct_shares(@shares)
+  claim are_running_totals(@ends, @shares)
 
 fn subset_of(take shares: List<Share>) -> Subset {
+  proved require are_distinct_shares(shares)
+  proved require 1 <= shares.sum(share => share.parts) <= Int.max_value()
+  claim result.shares == old shares
+
   var total_parts = 0, ends = List<Int>()
-  for share in shares {
+  for i, share in shares {
+    invariant total_parts == shares[..i].sum(each => each.parts)
+    invariant are_running_totals(ends, shares[..i])
+
     total_parts += share.parts
     ends.push(total_parts)
   }
@@ -136,6 +172,8 @@ pub fn Subset.servers(self) -> List<Text> { @shares.map(share => share.server) }
 
 // Returns the numerator of a server's fraction, which is 0 if it isn't one of this client's.
 pub fn Subset.parts_of(self, server: Str) -> Int {
+  claim result == parts_in(@shares, server)
+
   @shares.first_where(share => share.server == server)?.parts else 0
 }
 
@@ -291,4 +329,38 @@ spec fn is_circle(edges: [Int], slot: Int, clients: Int) -> Bool {
     and every i in 0..edges.size {
       every j in 0..i { edges[j] < edges[i] }
     }
+}
+
+// How much of server i's stretch is in the arc of the client at `position`.
+pub spec fn Ring.length_in_arc(self, i: Int, position: Int) -> Int {
+  require 0 <= i < @servers.size
+
+  @length_before(i, position + @width) - @length_before(i, position)
+}
+
+// How much of server i's stretch comes before a slot, on a walk that goes twice around the circle.
+spec fn Ring.length_before(self, i: Int, slot: Int) -> Int {
+  require 0 <= i < @servers.size
+
+  from = @edges[i]
+  length = @edges[i + 1] - from
+  first_lap = slot * @total_weight - from
+  second_lap = first_lap - @clients * @total_weight
+  min(max(first_lap, 0), length) + min(max(second_lap, 0), length)
+}
+
+// Each share is positive, and the servers are in order of name with none repeated.
+spec fn are_distinct_shares(shares: [Share]) -> Bool {
+  every i, share in shares {
+    share.parts > 0 and every j in 0..i { shares[j].server < share.server }
+  }
+}
+
+pub spec fn parts_in(shares: [Share], server: Str) -> Int {
+  shares.sum(share => if share.server == server { share.parts } else { 0 })
+}
+
+spec fn are_running_totals(ends: [Int], shares: [Share]) -> Bool {
+  ends.size == shares.size
+    and every i, end in ends { end == shares[..i + 1].sum(share => share.parts) }
 }
