@@ -7,6 +7,8 @@
 
 pub module
 
+part proofs/balance
+
 // A name is anything that all clients spell alike, such as an address. A server of weight 0 gets no
 // traffic.
 pub data Server { name: Text, weight: Int = 1 }

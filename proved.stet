@@ -1,0 +1,46 @@
+// The promises that are about all of the clients at once. This file is only here for its proofs,
+// and the package's users can't import it.
+import ./subsets { Ring, Server, Subset, parts_in }
+
+// Works out every client's subset. The claims only speak of what went in and what came out.
+pub fn fleet(servers: [Server], clients: Int, minimum: Int) -> List<Subset> {
+  claim if succeeds { result.size == clients }
+
+  // All fractions have the same denominator, so adding up parts adds up equal traffic.
+  claim if succeeds {
+    every subset in result { subset.total_parts == result[0].total_parts }
+  }
+
+  // A server's parts are to all the parts as its weight is to all the weight.
+  claim if succeeds {
+    every server in servers {
+      result.sum(subset => parts_in(subset.shares, server.name)) * servers.sum(each => each.weight)
+        == server.weight * clients * result[0].total_parts
+    }
+  }
+
+  ring = Ring(servers, clients, minimum)
+  var all = List<Subset>()
+  for position in 0..clients {
+    invariant all.size == position
+    invariant every subset in all { subset.total_parts == ring.width * ring.total_weight }
+    invariant every i, server in ring.servers {
+      all.sum(subset => parts_in(subset.shares, server.name))
+        == range_list(0, position).sum(p => ring.length_in_arc(i, p))
+    }
+
+    invariant every server in servers {
+      server.weight > 0 or all.sum(subset => parts_in(subset.shares, server.name)) == 0
+    }
+
+    all.push(ring.subset(position))
+  }
+
+  prove every i, server in ring.servers {
+    all.sum(subset => parts_in(subset.shares, server.name)) == ring.width * server.weight * clients
+  } by {
+    ring.arcs_cover_evenly(i)
+  }
+
+  all
+}
