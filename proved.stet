@@ -6,6 +6,13 @@ import ./subsets { Ring, Server, Subset, parts_in }
 pub fn fleet(servers: [Server], clients: Int, minimum: Int) -> List<Subset> {
   claim if succeeds { result.size == clients }
 
+  // A subset's servers are all different, so this counts servers.
+  claim if succeeds {
+    every subset in result {
+      subset.shares.size >= min(minimum, servers.count(server => server.weight > 0))
+    }
+  }
+
   // All fractions have the same denominator, so adding up parts adds up equal traffic.
   claim if succeeds {
     every subset in result { subset.total_parts == result[0].total_parts }
@@ -23,6 +30,7 @@ pub fn fleet(servers: [Server], clients: Int, minimum: Int) -> List<Subset> {
   var all = List<Subset>()
   for position in 0..clients {
     invariant all.size == position
+    invariant every subset in all { subset.shares.size >= ring.minimum }
     invariant every subset in all { subset.total_parts == ring.width * ring.total_weight }
     invariant every i, server in ring.servers {
       all.sum(subset => parts_in(subset.shares, server.name))

@@ -7,7 +7,7 @@
 
 pub module
 
-part proofs/balance
+part proofs/balance, proofs/reach
 
 // A name is anything that all clients spell alike, such as an address. A server of weight 0 gets no
 // traffic.
@@ -56,6 +56,11 @@ pub type Ring {
   claim are_edges_of(@edges, @servers, @clients)
   claim is_circle(@edges, @total_weight, @clients)
   claim 0 <= @minimum <= @servers.size and 1 <= @width <= @clients
+  claim all_reach(@edges, @total_weight, @clients, @width, @minimum)
+  // No narrower arc would do.
+  claim every width in 1..@width {
+    not all_reach(@edges, @total_weight, @clients, width, @minimum)
+  }
 
 // Lays out the servers, which may be given in any order, and chooses the narrowest arc with which
 // every client reaches `minimum` of them.
@@ -92,6 +97,7 @@ pub fn Ring.new(servers: [Server], clients: Int, minimum: Int) -> Ring fails Pro
 // Returns the servers of the client at `position`, which counts from 0.
 pub fn Ring.subset(self, position: Int) -> Subset fails Problem {
   claim succeeds == (0 <= position < @clients)
+  claim if succeeds { result.shares.size >= @minimum }
   claim if succeeds { result.total_parts == @width * @total_weight }
   claim if succeeds {
     every i, server in @servers { result.parts_of(server.name) == @length_in_arc(i, position) }
@@ -116,6 +122,8 @@ pub fn Ring.subset(self, position: Int) -> Subset fails Problem {
     invariant shares.sum(share => share.parts)
       == overlap(0, @edges[i], start, end) + overlap(0, @edges[i], 0, wrapped_end)
     invariant are_distinct_shares(shares)
+    invariant shares.size
+      == range_list(0, i).count(j => arc_length(@edges, @total_weight, j, position, @width) > 0)
     invariant every share in shares {
       any j in 0..i { @servers[j].name == share.server }
     }
@@ -264,12 +272,25 @@ fn edges_of(servers: [Server], clients: Int) -> List<Int> {
 fn narrowest_width(edges: [Int], slot: Int, clients: Int, reach: Int) -> Int {
   proved require is_circle(edges, slot, clients) and slot >= 1 and clients >= 1
   proved require 0 <= reach < edges.size
-  claim 1 <= result <= clients
+  claim 1 <= result <= clients and all_reach(edges, slot, clients, result, reach)
+  claim every narrower in 1..result { not all_reach(edges, slot, clients, narrower, reach) }
 
   var width = 1
   if reach == 0 { return width }
   for first in 0..edges.size - 1 {
-    width = max(width, width_needed(edges, slot, clients, first, first + reach - 1))
+    invariant every done in 0..first { gets_onto(edges, slot, done, done + reach - 1, width) }
+    invariant every narrower in 1..width { not all_reach(edges, slot, clients, narrower, reach) }
+
+    needed = width_needed(edges, slot, clients, first, first + reach - 1)
+    prove every narrower in 1..needed { not all_reach(edges, slot, clients, narrower, reach) } by {
+      someone_falls_short(edges, slot, clients, first, narrower, reach)
+    }
+
+    width = max(width, needed)
+  }
+
+  prove every position in 0..clients { servers_reached(edges, slot, position, width) >= reach } by {
+    reaches_enough(edges, slot, clients, position, width, reach, edges.size - 1)
   }
 
   width
@@ -281,6 +302,8 @@ fn width_needed(edges: [Int], slot: Int, clients: Int, first: Int, last: Int) ->
   proved require is_circle(edges, slot, clients) and slot >= 1 and clients >= 1
   proved require 0 <= first < edges.size - 1 and first <= last < first + edges.size - 1
   claim result <= clients
+  claim gets_onto(edges, slot, first, last, result)
+  claim not gets_onto(edges, slot, first, last, result - 1)
 
   count = edges.size - 1
   position = edges[first].ceil_div(slot)
@@ -337,18 +360,33 @@ spec fn is_circle(edges: [Int], slot: Int, clients: Int) -> Bool {
 pub spec fn Ring.length_in_arc(self, i: Int, position: Int) -> Int {
   require 0 <= i < @servers.size
 
-  @length_before(i, position + @width) - @length_before(i, position)
+  arc_length(@edges, @total_weight, i, position, @width)
 }
 
-// How much of server i's stretch comes before a slot, on a walk that goes twice around the circle.
-spec fn Ring.length_before(self, i: Int, slot: Int) -> Int {
-  require 0 <= i < @servers.size
+// The same, for an arc of any width.
+spec fn arc_length(edges: [Int], slot: Int, i: Int, position: Int, width: Int) -> Int {
+  require 0 <= i < edges.size - 1
 
-  from = @edges[i]
-  length = @edges[i + 1] - from
-  first_lap = slot * @total_weight - from
-  second_lap = first_lap - @clients * @total_weight
+  length_before(edges, i, (position + width) * slot) - length_before(edges, i, position * slot)
+}
+
+// How much of server i's stretch comes before a point, on a walk that goes twice around the circle.
+spec fn length_before(edges: [Int], i: Int, point: Int) -> Int {
+  require 0 <= i < edges.size - 1
+
+  length = edges[i + 1] - edges[i]
+  first_lap = point - edges[i]
+  second_lap = first_lap - edges[edges.size - 1]
   min(max(first_lap, 0), length) + min(max(second_lap, 0), length)
+}
+
+spec fn servers_reached(edges: [Int], slot: Int, position: Int, width: Int) -> Int {
+  range_list(0, edges.size - 1).count(i => arc_length(edges, slot, i, position, width) > 0)
+}
+
+// Whether arcs of this width give every client at least `reach` servers.
+spec fn all_reach(edges: [Int], slot: Int, clients: Int, width: Int, reach: Int) -> Bool {
+  every position in 0..clients { servers_reached(edges, slot, position, width) >= reach }
 }
 
 // Each share is positive, and the servers are in order of name with none repeated.
