@@ -7,7 +7,7 @@
 
 pub module
 
-part proofs/balance, proofs/reach
+part proofs/agreement, proofs/balance, proofs/reach
 
 // A name is anything that all clients spell alike, such as an address. A server of weight 0 gets no
 // traffic.
