@@ -9,6 +9,9 @@ pub module
 
 part proofs/agreement, proofs/balance, proofs/reach
 
+// A client that crashed on an odd server list would take the whole fleet with it.
+must not panic
+
 // A name is anything that all clients spell alike, such as an address. A server of weight 0 gets no
 // traffic.
 pub data Server { name: Text, weight: Int = 1 }
@@ -348,6 +351,8 @@ fn width_needed(edges: [Int], slot: Int, clients: Int, first: Int, last: Int) ->
 
 // Returns the length that two stretches of a line have in common.
 fn overlap(from: Int, to: Int, start: Int, end: Int) -> Int {
+  proved require from >= 0 and to >= 0 and start >= 0 and end >= 0
+
   max(min(to, end) - max(from, start), 0)
 }
 
