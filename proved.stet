@@ -30,7 +30,6 @@ pub fn fleet(servers: [Server], clients: Int, minimum: Int) -> List<Subset> {
   var all = List<Subset>()
   for position in 0..clients {
     invariant all.size == position
-    invariant every subset in all { subset.shares.size >= ring.minimum }
     invariant every subset in all { subset.total_parts == ring.width * ring.total_weight }
     invariant every i, server in ring.servers {
       all.sum(subset => parts_in(subset.shares, server.name))

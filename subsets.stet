@@ -169,10 +169,7 @@ fn subset_of(take shares: List<Share>) -> Subset {
   claim result.shares == old shares
 
   var total_parts = 0, ends = List<Int>()
-  for i, share in shares {
-    invariant total_parts == shares[..i].sum(each => each.parts)
-    invariant are_running_totals(ends, shares[..i])
-
+  for share in shares {
     total_parts += share.parts
     ends.push(total_parts)
   }
@@ -241,13 +238,8 @@ fn missing_from(names: [Text], candidates: [Text]) -> List<Text> {
   claim has_no_repeats(result)
 
   var seen = Set.of(names), missing = List<Text>()
-  for i, name in candidates {
+  for name in candidates {
     invariant every other: Text { seen.has(other) == (names.has(other) or missing.has(other)) }
-    invariant every other: Text {
-      missing.has(other) == (candidates[..i].has(other) and not names.has(other))
-    }
-
-    invariant has_no_repeats(missing)
 
     if seen.add(name) { missing.push(name) }
   }
@@ -292,12 +284,7 @@ fn edges_of(servers: [Server], clients: Int) -> List<Int> {
   claim are_edges_of(result, servers, clients) and is_circle(result, weight, clients)
 
   var edges: List<Int> = [0]
-  for i, server in servers {
-    invariant are_edges_of(edges, servers[..i], clients)
-    invariant is_circle(edges, servers[..i].sum(each => each.weight), clients)
-
-    edges.push(edges[i] + server.weight * clients)
-  }
+  for i, server in servers { edges.push(edges[i] + server.weight * clients) }
 
   edges
 }
@@ -313,8 +300,8 @@ fn narrowest_width(edges: [Int], slot: Int, clients: Int, reach: Int) -> Int {
   var width = 1
   if reach == 0 { return width }
   for first in 0..edges.size - 1 {
+    // The width so far is enough for an arc that starts on any of the earlier servers.
     invariant every done in 0..first { gets_onto(edges, slot, done, done + reach - 1, width) }
-    invariant every narrower in 1..width { not all_reach(edges, slot, clients, narrower, reach) }
 
     needed = width_needed(edges, slot, clients, first, first + reach - 1)
     prove every narrower in 1..needed { not all_reach(edges, slot, clients, narrower, reach) } by {

@@ -20,6 +20,8 @@ proof fn arcs_of_width(edges: [Int], slot: Int, clients: Int, i: Int, width: Int
   if width > 0 {
     arcs_of_width(edges, slot, clients, i, width - 1)
     slots_join_up(edges, slot, i, width - 1, clients)
+
+    // What they all gain is one whole lap, which has all of the server's stretch.
     prove arc_length(edges, slot, i, width - 1, clients) == edges[i + 1] - edges[i]
   }
 }

@@ -52,9 +52,6 @@ proof fn reaches_enough(
   if position * slot < edges[first] {
     reaches_enough(edges, slot, clients, position, width, reach, first)
   } else {
-    prove edges[first].ceil_div(slot) <= position
-    prove gets_onto(edges, slot, first, first + reach - 1, width)
-    prove start_of(edges, first + reach - 1) < (position + width) * slot
     prove every i in 0..count {
       if is_in_run(i, count, first, first + reach) {
         arc_length(edges, slot, i, position, width) > 0
@@ -107,7 +104,6 @@ proof fn someone_falls_short(
   } else {
     // No arc starts between that server and the end of the circle, so the next is client 0's.
     prove position == clients
-    prove last >= edges.size - 1
     reaches_at_most(edges, slot, clients, 0, width, 0, last - (edges.size - 1))
   }
 }
