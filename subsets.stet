@@ -7,7 +7,7 @@
 
 pub module
 
-part proofs/agreement, proofs/balance, proofs/reach
+part arcs, traffic, proofs/agreement, proofs/balance, proofs/reach
 
 // A client that crashed on an odd server list would take the whole fleet with it.
 must not panic
@@ -146,107 +146,6 @@ pub fn Ring.subset(self, position: Int) -> Subset fails Problem {
   subset_of(shares)
 }
 
-// A server gets exactly `parts / total_parts` of a client's traffic.
-pub data Share { server: Text, parts: Int }
-
-// One client's servers, and how it divides its traffic among them.
-pub type Subset {
-  // In order of name. Each has at least one part.
-  pub readonly shares: List<Share>,
-  // The denominator of the fractions, which is the same for all of a ring's clients.
-  pub readonly total_parts: Int,
-  // The running totals of the parts, for a binary search.
-  ends: List<Int>,
-}
-  // The fractions add up to exactly one.
-  claim @total_parts >= 1 and @shares.sum(share => share.parts) == @total_parts
-  claim are_distinct_shares(@shares)
-  claim are_running_totals(@ends, @shares)
-
-fn subset_of(take shares: List<Share>) -> Subset {
-  proved require are_distinct_shares(shares)
-  proved require 1 <= shares.sum(share => share.parts) <= Int.max_value()
-  claim result.shares == old shares
-
-  var total_parts = 0, ends = List<Int>()
-  for share in shares {
-    total_parts += share.parts
-    ends.push(total_parts)
-  }
-
-  Subset { shares, total_parts, ends }
-}
-
-// Returns the servers' names, in order.
-pub fn Subset.servers(self) -> List<Text> {
-  claim every name: Text { result.has(name) == @includes(name) }
-
-  @shares.map(share => share.server)
-}
-
-// Returns the numerator of a server's fraction, which is 0 if it isn't one of this client's.
-pub fn Subset.parts_of(self, server: Str) -> Int {
-  claim result == parts_in(@shares, server)
-
-  @shares.first_where(share => share.server == server)?.parts else 0
-}
-
-// Picks the server for a request. All 64 bits have to be random, since it's the high ones that
-// decide. Each server's chance is then within 2^-64 of its fraction.
-pub fn Subset.pick(self, random: u64) -> Str {
-  claim @is_holder(result, random * @total_parts / (1 << 64))
-
-  @server_at(Int(random.mul_high(u64(@total_parts))))
-}
-
-// Returns the server that has one of the parts, which are numbered from 0 in the order of `shares`.
-// If `part` is drawn evenly from 0..total_parts, each server's chance is exactly its fraction.
-pub fn Subset.server_at(self, part: Int) -> Str {
-  require 0 <= part < @total_parts
-  claim @is_holder(result, part)
-
-  @shares[@ends.partition_point(end => end <= part)].server
-}
-
-// The connections to open and to close. Open first, so that there's always somewhere to send.
-pub data Changes { open: List<Text>, close: List<Text> }
-
-// Lists what takes a client from the connections that it has to this subset's. After a resize, pass
-// the old subset's `servers()`, or the connections that are really open, in any order. A server
-// whose fraction has only changed keeps its connection.
-pub fn Subset.changes_from(self, connected: [Text]) -> Changes {
-  claim every name: Text {
-    result.open.has(name) == (@includes(name) and not connected.has(name))
-  }
-
-  claim every name: Text {
-    result.close.has(name) == (connected.has(name) and not @includes(name))
-  }
-
-  claim has_no_repeats(result.open) and has_no_repeats(result.close)
-
-  wanted = @servers()
-  Changes { open: missing_from(connected, wanted), close: missing_from(wanted, connected) }
-}
-
-// Returns each of the candidates that isn't in `names`, once.
-fn missing_from(names: [Text], candidates: [Text]) -> List<Text> {
-  claim every name: Text {
-    result.has(name) == (candidates.has(name) and not names.has(name))
-  }
-
-  claim has_no_repeats(result)
-
-  var seen = Set.of(names), missing = List<Text>()
-  for name in candidates {
-    invariant every other: Text { seen.has(other) == (names.has(other) or missing.has(other)) }
-
-    if seen.add(name) { missing.push(name) }
-  }
-
-  missing
-}
-
 // Checks the list, and returns the servers that take traffic, in the order that all clients share.
 fn active_servers(servers: [Server]) -> List<Server> fails Problem {
   claim succeeds == is_well_formed(servers)
@@ -289,60 +188,6 @@ fn edges_of(servers: [Server], clients: Int) -> List<Int> {
   edges
 }
 
-// Of the clients whose arcs start on one server, the first has the farthest to go. So this only has
-// to look at one client for each server, however many clients there are.
-fn narrowest_width(edges: [Int], slot: Int, clients: Int, reach: Int) -> Int {
-  proved require is_circle(edges, slot, clients) and slot >= 1 and clients >= 1
-  proved require 0 <= reach < edges.size
-  claim 1 <= result <= clients and all_reach(edges, slot, clients, result, reach)
-  claim every narrower in 1..result { not all_reach(edges, slot, clients, narrower, reach) }
-
-  var width = 1
-  if reach == 0 { return width }
-  for first in 0..edges.size - 1 {
-    // The width so far is enough for an arc that starts on any of the earlier servers.
-    invariant every done in 0..first { gets_onto(edges, slot, done, done + reach - 1, width) }
-
-    needed = width_needed(edges, slot, clients, first, first + reach - 1)
-    prove every narrower in 1..needed { not all_reach(edges, slot, clients, narrower, reach) } by {
-      someone_falls_short(edges, slot, clients, first, narrower, reach)
-    }
-
-    width = max(width, needed)
-  }
-
-  prove every position in 0..clients { servers_reached(edges, slot, position, width) >= reach } by {
-    reaches_enough(edges, slot, clients, position, width, reach, edges.size - 1)
-  }
-
-  width
-}
-
-// Returns how many slots it takes to get onto server `last`, for the first client whose arc starts
-// at or after the start of server `first`. Past the end of the list, `last` goes around again.
-fn width_needed(edges: [Int], slot: Int, clients: Int, first: Int, last: Int) -> Int {
-  proved require is_circle(edges, slot, clients) and slot >= 1 and clients >= 1
-  proved require 0 <= first < edges.size - 1 and first <= last < first + edges.size - 1
-  claim result <= clients
-  claim gets_onto(edges, slot, first, last, result)
-  claim not gets_onto(edges, slot, first, last, result - 1)
-
-  count = edges.size - 1
-  position = edges[first].ceil_div(slot)
-  if last < count {
-    edges[last] / slot - position + 1
-  } else {
-    clients - position + edges[last - count] / slot + 1
-  }
-}
-
-// Returns the length that two stretches of a line have in common.
-fn overlap(from: Int, to: Int, start: Int, end: Int) -> Int {
-  proved require from >= 0 and to >= 0 and start >= 0 and end >= 0
-
-  max(min(to, end) - max(from, start), 0)
-}
-
 // The claims above are written in terms of these definitions, which are never compiled.
 
 // No weight is negative, and no name is listed twice.
@@ -370,78 +215,9 @@ spec fn are_edges_of(edges: [Int], servers: [Server], clients: Int) -> Bool {
     and every i, server in servers { edges[i + 1] - edges[i] == server.weight * clients }
 }
 
-// The edges rise from 0 to the end of the last client's slot.
-spec fn is_circle(edges: [Int], slot: Int, clients: Int) -> Bool {
-  edges.size >= 1
-    and edges[0] == 0
-    and edges[edges.size - 1] == slot * clients
-    and every i in 0..edges.size {
-      every j in 0..i { edges[j] < edges[i] }
-    }
-}
-
 // How much of server i's stretch is in the arc of the client at `position`.
 pub spec fn Ring.length_in_arc(self, i: Int, position: Int) -> Int {
   require 0 <= i < @servers.size
 
   arc_length(@edges, @total_weight, i, position, @width)
-}
-
-// The same, for an arc of any width.
-spec fn arc_length(edges: [Int], slot: Int, i: Int, position: Int, width: Int) -> Int {
-  require 0 <= i < edges.size - 1
-
-  length_before(edges, i, (position + width) * slot) - length_before(edges, i, position * slot)
-}
-
-// How much of server i's stretch comes before a point, on a walk that goes twice around the circle.
-spec fn length_before(edges: [Int], i: Int, point: Int) -> Int {
-  require 0 <= i < edges.size - 1
-
-  length = edges[i + 1] - edges[i]
-  first_lap = point - edges[i]
-  second_lap = first_lap - edges[edges.size - 1]
-  min(max(first_lap, 0), length) + min(max(second_lap, 0), length)
-}
-
-spec fn servers_reached(edges: [Int], slot: Int, position: Int, width: Int) -> Int {
-  range_list(0, edges.size - 1).count(i => arc_length(edges, slot, i, position, width) > 0)
-}
-
-// Whether arcs of this width give every client at least `reach` servers.
-spec fn all_reach(edges: [Int], slot: Int, clients: Int, width: Int, reach: Int) -> Bool {
-  every position in 0..clients { servers_reached(edges, slot, position, width) >= reach }
-}
-
-// Each share is positive, and the servers are in order of name with none repeated.
-spec fn are_distinct_shares(shares: [Share]) -> Bool {
-  every i, share in shares {
-    share.parts > 0 and every j in 0..i { shares[j].server < share.server }
-  }
-}
-
-pub spec fn parts_in(shares: [Share], server: Str) -> Int {
-  shares.sum(share => if share.server == server { share.parts } else { 0 })
-}
-
-spec fn are_running_totals(ends: [Int], shares: [Share]) -> Bool {
-  ends.size == shares.size
-    and every i, end in ends { end == shares[..i + 1].sum(share => share.parts) }
-}
-
-// Whether this server's run of parts is the one that includes `part`.
-pub spec fn Subset.is_holder(self, server: Str, part: Int) -> Bool {
-  any i, share in @shares {
-    share.server == server and 0 <= part - @shares[..i].sum(each => each.parts) < share.parts
-  }
-}
-
-pub spec fn Subset.includes(self, server: Str) -> Bool {
-  any share in @shares { share.server == server }
-}
-
-pub spec fn has_no_repeats(names: [Text]) -> Bool {
-  every i, name in names {
-    every j in 0..i { names[j] != name }
-  }
 }

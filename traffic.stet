@@ -1,0 +1,138 @@
+// What a client does with its subset: dividing its traffic, picking servers and connecting.
+part of subsets
+
+// A server gets exactly `parts / total_parts` of a client's traffic.
+pub data Share { server: Text, parts: Int }
+
+// One client's servers, and how it divides its traffic among them.
+pub type Subset {
+  // In order of name. Each has at least one part.
+  pub readonly shares: List<Share>,
+  // The denominator of the fractions, which is the same for all of a ring's clients.
+  pub readonly total_parts: Int,
+  // The running totals of the parts, for a binary search.
+  ends: List<Int>,
+}
+  // The fractions add up to exactly one.
+  claim @total_parts >= 1 and @shares.sum(share => share.parts) == @total_parts
+  claim are_distinct_shares(@shares)
+  claim are_running_totals(@ends, @shares)
+
+fn subset_of(take shares: List<Share>) -> Subset {
+  proved require are_distinct_shares(shares)
+  proved require 1 <= shares.sum(share => share.parts) <= Int.max_value()
+  claim result.shares == old shares
+
+  var total_parts = 0, ends = List<Int>()
+  for share in shares {
+    total_parts += share.parts
+    ends.push(total_parts)
+  }
+
+  Subset { shares, total_parts, ends }
+}
+
+// Returns the servers' names, in order.
+pub fn Subset.servers(self) -> List<Text> {
+  claim every name: Text { result.has(name) == @includes(name) }
+
+  @shares.map(share => share.server)
+}
+
+// Returns the numerator of a server's fraction, which is 0 if it isn't one of this client's.
+pub fn Subset.parts_of(self, server: Str) -> Int {
+  claim result == parts_in(@shares, server)
+
+  @shares.first_where(share => share.server == server)?.parts else 0
+}
+
+// Picks the server for a request. All 64 bits have to be random, since it's the high ones that
+// decide. Each server's chance is then within 2^-64 of its fraction.
+pub fn Subset.pick(self, random: u64) -> Str {
+  claim @is_holder(result, random * @total_parts / (1 << 64))
+
+  @server_at(Int(random.mul_high(u64(@total_parts))))
+}
+
+// Returns the server that has one of the parts, which are numbered from 0 in the order of `shares`.
+// If `part` is drawn evenly from 0..total_parts, each server's chance is exactly its fraction.
+pub fn Subset.server_at(self, part: Int) -> Str {
+  require 0 <= part < @total_parts
+  claim @is_holder(result, part)
+
+  @shares[@ends.partition_point(end => end <= part)].server
+}
+
+// The connections to open and to close. Open first, so that there's always somewhere to send.
+pub data Changes { open: List<Text>, close: List<Text> }
+
+// Lists what takes a client from the connections that it has to this subset's. After a resize, pass
+// the old subset's `servers()`, or the connections that are really open, in any order. A server
+// whose fraction has only changed keeps its connection.
+pub fn Subset.changes_from(self, connected: [Text]) -> Changes {
+  claim every name: Text {
+    result.open.has(name) == (@includes(name) and not connected.has(name))
+  }
+
+  claim every name: Text {
+    result.close.has(name) == (connected.has(name) and not @includes(name))
+  }
+
+  claim has_no_repeats(result.open) and has_no_repeats(result.close)
+
+  wanted = @servers()
+  Changes { open: missing_from(connected, wanted), close: missing_from(wanted, connected) }
+}
+
+// Returns each of the candidates that isn't in `names`, once.
+fn missing_from(names: [Text], candidates: [Text]) -> List<Text> {
+  claim every name: Text {
+    result.has(name) == (candidates.has(name) and not names.has(name))
+  }
+
+  claim has_no_repeats(result)
+
+  var seen = Set.of(names), missing = List<Text>()
+  for name in candidates {
+    invariant every other: Text { seen.has(other) == (names.has(other) or missing.has(other)) }
+
+    if seen.add(name) { missing.push(name) }
+  }
+
+  missing
+}
+
+// The claims above are written in terms of these definitions, which are never compiled.
+
+// Each share is positive, and the servers are in order of name with none repeated.
+spec fn are_distinct_shares(shares: [Share]) -> Bool {
+  every i, share in shares {
+    share.parts > 0 and every j in 0..i { shares[j].server < share.server }
+  }
+}
+
+pub spec fn parts_in(shares: [Share], server: Str) -> Int {
+  shares.sum(share => if share.server == server { share.parts } else { 0 })
+}
+
+spec fn are_running_totals(ends: [Int], shares: [Share]) -> Bool {
+  ends.size == shares.size
+    and every i, end in ends { end == shares[..i + 1].sum(share => share.parts) }
+}
+
+// Whether this server's run of parts is the one that includes `part`.
+pub spec fn Subset.is_holder(self, server: Str, part: Int) -> Bool {
+  any i, share in @shares {
+    share.server == server and 0 <= part - @shares[..i].sum(each => each.parts) < share.parts
+  }
+}
+
+pub spec fn Subset.includes(self, server: Str) -> Bool {
+  any share in @shares { share.server == server }
+}
+
+pub spec fn has_no_repeats(names: [Text]) -> Bool {
+  every i, name in names {
+    every j in 0..i { names[j] != name }
+  }
+}
