@@ -12,3 +12,10 @@
 5. Clients that know the same servers agree, whatever order each heard of them in.
 6. My picks go only to my own servers, and as often as my fractions say.
 7. After I open and close what I'm told to, I'm connected to just my new servers, and no connection that I still need was closed.
+
+## Other rules
+- Names are compared byte by byte, so "s10" comes before "s2", and "A" and "a" are different servers.
+- A name that's listed twice is refused even if one of its weights is 0, since it's unclear which was meant.
+- A minimum of 0 gives the same subsets as a minimum of 1.
+- Connections to open are listed in order of name, and those to close in the order that they were given.
+- A resize moves every arc along the circle, and nothing is done to keep the number of changed connections as small as possible.
