@@ -40,7 +40,14 @@ pub fn fleet(servers: [Server], clients: Int, minimum: Int) -> List<Subset> {
       server.weight > 0 or all.sum(subset => parts_in(subset.shares, server.name)) == 0
     }
 
-    all.push(ring.subset(position))
+    next = ring.subset(position)
+
+    // No name is listed twice, so a server of weight 0 can't share its name with one on the ring.
+    prove every server in servers {
+      server.weight > 0 or every share in next.shares { share.server != server.name }
+    }
+
+    all.push(next)
   }
 
   prove every i, server in ring.servers {
