@@ -14,6 +14,48 @@ test "servers are laid out by name, leaving out those of weight 0" {
   expect ring.edges == [0, 5, 20]
 }
 
+// Clients that ordered these differently, as two versions of the package might, would unbalance the
+// load.
+const names_in_byte_order: List<Text> = [
+  "",
+  " a",
+  "A",
+  "Z",
+  "a",
+  "a\u{0}",
+  "a ",
+  "e\u{301}",  // An "e" and an accent, which looks just like U+E9.
+  "s02",
+  "s10",
+  "s2",
+  "server.example.com:443",  // These two only differ near the end.
+  "server.example.com:80",
+  "z",
+  "\u{c9}",
+  "\u{e9}",
+  "\u{ff5e}",
+  "\u{1f600}",  // In UTF-16, this would come before U+FF5E.
+]
+
+test "names are compared byte by byte" (seed: Int) {
+  names = names_in_byte_order
+  var servers = names.map(name => Server { name }), rng = random.new(seed)
+  rng.shuffle(edit servers)
+
+  // With as many clients as servers, each client gets the server at its position.
+  ring = Ring(servers, clients: names.size, minimum: 1)
+  for position, name in names {
+    subset = ring.subset(position)
+    expect subset.servers() == [name]
+    for other in names { expect (subset.parts_of(other) > 0) == (other == name) }
+    expect subset.changes_from(names).close == names.filter(other => other != name)
+  }
+
+  everything = Ring(servers, clients: 1, minimum: 1).subset(0)
+  expect everything.servers() == names
+  expect everything.changes_from([]).open == names
+}
+
 test "the order of the list makes no difference" (weights: [u8; 8], clients: u8, seed: Int) {
   servers = weighing([1] + weights.map(weight => Int(weight)))
   var shuffled = copy servers, rng = random.new(seed)
@@ -42,9 +84,51 @@ test "the circle can be as long as the largest Int, and no longer" {
   expect Ring(weighing([3, 4]), clients: most / 7 + 1, minimum: 1) fails :too_large
 }
 
-test "a problem with one server names it" {
-  expect "{Problem.negative_weight("a")}" == "server a has a negative weight"
-  expect "{Problem.duplicate_server("a")}" == "server a is listed more than once"
+test "of two problems, the counts come first, then the servers, and then their total" {
+  most = Int.max_value()
+  twice = weighing([0]) + weighing([0])
+  bad_lists = [weighing([]), weighing([1, -1]), twice, weighing([most, 1])]
+  for servers in bad_lists {
+    expect Ring(servers, clients: 0, minimum: each(-1, 1)) fails :no_clients
+    expect Ring(servers, clients: 1, minimum: -1) fails :negative_minimum
+  }
+
+  // These also have no positive weight.
+  expect Ring(weighing([0, -1]), clients: 1, minimum: 1) fails :negative_weight("b")
+  expect Ring(twice, clients: 1, minimum: 1) fails :duplicate_server("a")
+
+  // These are also too large.
+  expect Ring(weighing([most, most, -1]), clients: 2, minimum: 1) fails :negative_weight("c")
+  expect Ring(weighing([most]) + weighing([most]), 2, 1) fails :duplicate_server("a")
+}
+
+// Returns what's wrong with a list of names and weights, if anything.
+fn problem_with(entries: [(Text, Int)]) -> Problem? {
+  servers = entries.map(((name, weight)) => Server { name, weight })
+  _ = Ring(servers, clients: 1, minimum: 1) catch problem { return problem }
+  none
+}
+
+// Of two bad servers, the first by name is reported.
+test problem_with {
+  [("b", -1), ("a", -1)]                   => :negative_weight("a")
+  [("b", 1), ("b", 1), ("a", 1), ("a", 1)] => :duplicate_server("a")
+  [("b", -1), ("a", 1), ("a", 1)]          => :duplicate_server("a")
+  [("b", 1), ("b", 1), ("a", -1)]          => :negative_weight("a")
+  [("a", 1), ("a", -1)]                    => :negative_weight("a")
+  [("a", -1), ("a", 1)]                    => :negative_weight("a")
+}
+
+fn text_of(problem: Problem) -> Text { "{problem}" }
+
+test text_of {
+  :no_clients                => "there has to be at least one client"
+  :negative_minimum          => "the minimum number of servers can't be negative"
+  :negative_weight("a")      => "server a has a negative weight"
+  :duplicate_server("a")     => "server a is listed more than once"
+  :no_servers                => "no server has a positive weight"
+  :too_large                 => "the total weight times the number of clients has to be less than 2^63"
+  :position_out_of_range(-1) => "position -1 isn't from 0 to one less than the client count"
 }
 
 fn width_for(weights: [Int], clients: Int, minimum: Int) -> Int {
