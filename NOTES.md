@@ -16,6 +16,7 @@
 ## Other rules
 - Names are compared byte by byte, so "s10" comes before "s2", and "A" and "a" are different servers.
 - A name that's listed twice is refused even if one of its weights is 0, since it's unclear which was meant.
+- If the input has several problems, the one reported is the first of these: the client count, the minimum, a bad server, the total weight. Of several bad servers it's the first by name, and a name that's repeated and has a negative weight is reported as negative. So the order of the list never decides it.
 - A minimum of 0 gives the same subsets as a minimum of 1.
 - Connections to open are listed in order of name, and those to close in the order that they were given.
 - A resize moves every arc along the circle, and nothing is done to keep the number of changed connections as small as possible.

@@ -158,7 +158,15 @@ fn active_servers(servers: [Server]) -> List<Server> fails Problem {
   sorted = servers.sorted_by(server => server.name[..])
   for i, server in sorted {
     if server.weight < 0 { fail :negative_weight(server.name) }
-    if i > 0 and sorted[i - 1].name == server.name { fail :duplicate_server(server.name) }
+    if i > 0 and sorted[i - 1].name == server.name {
+      // Entries of one name are still in the caller's order, which mustn't decide the problem.
+      // Sorting by weight too would settle that, but makes every ring three times as slow.
+      if sorted.any(other => other.name == server.name and other.weight < 0) {
+        fail :negative_weight(server.name)
+      }
+
+      fail :duplicate_server(server.name)
+    }
   }
 
   sorted.filter(server => server.weight > 0)

@@ -119,6 +119,23 @@ test problem_with {
   [("a", -1), ("a", 1)]                    => :negative_weight("a")
 }
 
+test "a name that's both repeated and negative gets the same problem in any order" {
+  var entries: List<(Text, Int)> = [("a", 1), ("a", 1)]
+  entries.insert(each(0..3), ("a", -1))
+  expect problem_with(entries) == :negative_weight("a")
+}
+
+type Letter = a | b | c
+type OddWeight = Int where -1 <= it <= 2
+type OddList = List<(Letter, OddWeight)> where it.size <= 6
+
+test "the order of a list doesn't change its problem" (drawn: OddList, seed: Int) {
+  entries = drawn.map(((letter, weight)) => ("{letter.name}", Int(weight)))
+  var shuffled = copy entries, rng = random.new(seed)
+  rng.shuffle(edit shuffled)
+  expect problem_with(shuffled) == problem_with(entries)
+}
+
 fn text_of(problem: Problem) -> Text { "{problem}" }
 
 test text_of {
