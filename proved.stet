@@ -1,10 +1,22 @@
 // The promises that are about all of the clients at once. This file is only here for its proofs,
 // and the package's users can't import it.
-import ./subsets { Ring, Server, Subset, parts_in }
+import ./subsets { Ring, Server, Subset, is_acceptable, parts_in }
 
 // Works out every client's subset. The claims only speak of what went in and what came out.
 pub fn fleet(servers: [Server], clients: Int, minimum: Int) -> List<Subset> {
+  // Every client gets a subset, unless the input is one that README.md says is refused.
+  claim terminates
+  claim succeeds == is_acceptable(servers, clients, minimum)
   claim if succeeds { result.size == clients }
+
+  // Nobody connects to a server that isn't listed, or has weight 0.
+  claim if succeeds {
+    every subset in result {
+      every share in subset.shares {
+        any server in servers { server.name == share.server and server.weight > 0 }
+      }
+    }
+  }
 
   // A subset's servers are all different, so this counts servers.
   claim if succeeds {
@@ -54,6 +66,10 @@ pub fn fleet(servers: [Server], clients: Int, minimum: Int) -> List<Subset> {
     all.sum(subset => parts_in(subset.shares, server.name)) == ring.width * server.weight * clients
   } by {
     ring.arcs_cover_evenly(i)
+  }
+
+  prove every server in servers {
+    all.sum(subset => parts_in(subset.shares, server.name)) == ring.width * server.weight * clients
   }
 
   all

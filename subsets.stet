@@ -70,13 +70,8 @@ pub type Ring {
 pub fn Ring.new(servers: [Server], clients: Int, minimum: Int) -> Ring fails Problem {
   spec weight = servers.sum(server => server.weight)
 
-  claim succeeds
-    == (clients >= 1
-      and minimum >= 0
-      and is_well_formed(servers)
-      and 1 <= weight
-      and weight * clients <= Int.max_value())
-
+  claim terminates
+  claim succeeds == is_acceptable(servers, clients, minimum)
   claim if succeeds {
     are_active_of(result.servers, servers)
       and result.total_weight == weight
@@ -99,6 +94,7 @@ pub fn Ring.new(servers: [Server], clients: Int, minimum: Int) -> Ring fails Pro
 
 // Returns the servers of the client at `position`, which counts from 0.
 pub fn Ring.subset(self, position: Int) -> Subset fails Problem {
+  claim terminates
   claim succeeds == (0 <= position < @clients)
   claim if succeeds { result.shares.size >= @minimum }
   claim if succeeds { result.total_parts == @width * @total_weight }
@@ -197,6 +193,16 @@ fn edges_of(servers: [Server], clients: Int) -> List<Int> {
 }
 
 // The claims above are written in terms of these definitions, which are never compiled.
+
+// Whether these describe a fleet that has a balanced answer, on a circle that fits in an Int.
+pub spec fn is_acceptable(servers: [Server], clients: Int, minimum: Int) -> Bool {
+  weight = servers.sum(server => server.weight)
+  clients >= 1
+    and minimum >= 0
+    and is_well_formed(servers)
+    and 1 <= weight
+    and weight * clients <= Int.max_value()
+}
 
 // No weight is negative, and no name is listed twice.
 pub spec fn is_well_formed(servers: [Server]) -> Bool {

@@ -34,6 +34,7 @@ fn subset_of(take shares: List<Share>) -> Subset {
 
 // Returns the servers' names, in order.
 pub fn Subset.servers(self) -> List<Text> {
+  claim terminates
   claim every name: Text { result.has(name) == @includes(name) }
 
   @shares.map(share => share.server)
@@ -41,6 +42,7 @@ pub fn Subset.servers(self) -> List<Text> {
 
 // Returns the numerator of a server's fraction, which is 0 if it isn't one of this client's.
 pub fn Subset.parts_of(self, server: Str) -> Int {
+  claim terminates
   claim result == parts_in(@shares, server)
 
   @shares.first_where(share => share.server == server)?.parts else 0
@@ -49,6 +51,7 @@ pub fn Subset.parts_of(self, server: Str) -> Int {
 // Picks the server for a request. All 64 bits have to be random, since it's the high ones that
 // decide. Each server's chance is then within 2^-64 of its fraction.
 pub fn Subset.pick(self, random: u64) -> Str {
+  claim terminates
   claim @is_holder(result, random * @total_parts / (1 << 64))
 
   @server_at(Int(random.mul_high(u64(@total_parts))))
@@ -58,6 +61,7 @@ pub fn Subset.pick(self, random: u64) -> Str {
 // If `part` is drawn evenly from 0..total_parts, each server's chance is exactly its fraction.
 pub fn Subset.server_at(self, part: Int) -> Str {
   require 0 <= part < @total_parts
+  claim terminates
   claim @is_holder(result, part)
 
   @shares[@ends.partition_point(end => end <= part)].server
@@ -70,6 +74,7 @@ pub data Changes { open: List<Text>, close: List<Text> }
 // the old subset's `servers()`, or the connections that are really open, in any order. A server
 // whose fraction has only changed keeps its connection.
 pub fn Subset.changes_from(self, connected: [Text]) -> Changes {
+  claim terminates
   claim every name: Text {
     result.open.has(name) == (@includes(name) and not connected.has(name))
   }
