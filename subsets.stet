@@ -7,7 +7,7 @@
 
 pub module
 
-part arcs, traffic, proofs/agreement, proofs/balance, proofs/reach
+part arcs, traffic, proofs/agreement, proofs/balance, proofs/blame, proofs/reach
 
 // A client that crashed on an odd server list would take the whole fleet with it.
 must not panic
@@ -79,6 +79,13 @@ pub fn Ring.new(servers: [Server], clients: Int, minimum: Int) -> Ring fails Pro
       and result.minimum == min(minimum, servers.count(server => server.weight > 0))
   }
 
+  // A problem that's reported is really there, and is the first in this order.
+  claim if clients < 1 { fails :no_clients }
+  claim if clients >= 1 and minimum < 0 { fails :negative_minimum }
+  claim if fails problem {
+    clients < 1 or minimum < 0 or is_first_problem(problem, servers, clients)
+  }
+
   if clients < 1 { fail :no_clients }
   if minimum < 0 { fail :negative_minimum }
   active = active_servers(servers)
@@ -96,6 +103,7 @@ pub fn Ring.new(servers: [Server], clients: Int, minimum: Int) -> Ring fails Pro
 pub fn Ring.subset(self, position: Int) -> Subset fails Problem {
   claim terminates
   claim succeeds == (0 <= position < @clients)
+  claim if fails problem { problem == :position_out_of_range(position) }
   claim if succeeds { result.shares.size >= @minimum }
   claim if succeeds { result.total_parts == @width * @total_weight }
   claim if succeeds {
@@ -145,6 +153,7 @@ pub fn Ring.subset(self, position: Int) -> Subset fails Problem {
 // Checks the list, and returns the servers that take traffic, in the order that all clients share.
 fn active_servers(servers: [Server]) -> List<Server> fails Problem {
   claim succeeds == is_well_formed(servers)
+  claim if fails problem { blames_first_bad_server(problem, servers) }
   claim if succeeds { is_in_name_order(result) and are_active_of(result, servers) }
   claim if succeeds { result.size == servers.count(server => server.weight > 0) }
   claim if succeeds {
@@ -153,6 +162,9 @@ fn active_servers(servers: [Server]) -> List<Server> fails Problem {
 
   sorted = servers.sorted_by(server => server.name[..])
   for i, server in sorted {
+    invariant is_well_formed(sorted[..i])
+
+    proof walk_finds_first(servers, sorted, i)
     if server.weight < 0 { fail :negative_weight(server.name) }
     if i > 0 and sorted[i - 1].name == server.name {
       // Entries of one name are still in the caller's order, which mustn't decide the problem.
@@ -208,6 +220,41 @@ pub spec fn is_acceptable(servers: [Server], clients: Int, minimum: Int) -> Bool
 pub spec fn is_well_formed(servers: [Server]) -> Bool {
   every i, server in servers {
     server.weight >= 0 and every j in 0..i { servers[j].name != server.name }
+  }
+}
+
+// Whether this is the problem to report for a list of servers.
+pub spec fn is_first_problem(problem: Problem, servers: [Server], clients: Int) -> Bool {
+  weight = servers.sum(server => server.weight)
+  match problem {
+    :no_servers => is_well_formed(servers) and weight == 0
+    :too_large => is_well_formed(servers) and weight * clients > Int.max_value()
+    else => not is_well_formed(servers) and blames_first_bad_server(problem, servers)
+  }
+}
+
+// Whether the problem is about the first name, in order, that has something wrong with it.
+pub spec fn blames_first_bad_server(problem: Problem, servers: [Server]) -> Bool {
+  match problem {
+    :negative_weight(name) => is_negative(servers, name) and are_good_before(servers, name)
+    :duplicate_server(name) => is_repeated(servers, name)
+      and not is_negative(servers, name)
+      and are_good_before(servers, name)
+    else => false
+  }
+}
+
+pub spec fn is_negative(servers: [Server], name: Str) -> Bool {
+  any server in servers { server.name == name and server.weight < 0 }
+}
+
+pub spec fn is_repeated(servers: [Server], name: Str) -> Bool {
+  servers.count(server => server.name == name) > 1
+}
+
+pub spec fn are_good_before(servers: [Server], name: Str) -> Bool {
+  every server in servers {
+    if server.name < name { server.weight >= 0 and not is_repeated(servers, server.name) }
   }
 }
 
