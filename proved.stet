@@ -1,6 +1,6 @@
 // The promises that are about all of the clients at once. This file is only here for its proofs,
 // and the package's users can't import it.
-import ./subsets { Ring, Server, Subset, is_acceptable, parts_in }
+import ./subsets { Ring, Server, Subset, is_acceptable, parts_in, parts_in_arc, servers_in_arc }
 
 // Works out every client's subset. The claims only speak of what went in and what came out.
 pub fn fleet(servers: [Server], clients: Int, minimum: Int) -> List<Subset> {
@@ -73,4 +73,49 @@ pub fn fleet(servers: [Server], clients: Int, minimum: Int) -> List<Subset> {
   }
 
   all
+}
+
+// What one client does. These claims, too, only speak of what went in and what came out.
+pub fn one_client(servers: [Server], clients: Int, minimum: Int, position: Int) -> Subset {
+  spec weight = servers.sum(server => server.weight)
+  spec wanted = min(minimum, servers.count(server => server.weight > 0))
+
+  claim succeeds == (is_acceptable(servers, clients, minimum) and 0 <= position < clients)
+
+  // Its subset is an arc of a whole number of slots, and a slot is as long as the total weight.
+  claim if succeeds {
+    result.total_parts % weight == 0
+      and result.shares.size
+        == servers_in_arc(servers, clients, result.total_parts / weight, position)
+      and every server in servers {
+        parts_in(result.shares, server.name)
+          == parts_in_arc(servers, clients, result.total_parts / weight, position, server)
+      }
+  }
+
+  // With arcs of any fewer slots, some client would have too few servers.
+  claim if succeeds {
+    every narrower in 1..result.total_parts / weight {
+      any other in 0..clients { servers_in_arc(servers, clients, narrower, other) < wanted }
+    }
+  }
+
+  ring = Ring(servers, clients, minimum)
+  subset = ring.subset(position)
+  proof ring.follows_layout(servers, position)
+  prove subset.total_parts / weight == ring.width
+  prove every server in servers {
+    server.weight > 0 or every share in subset.shares { share.server != server.name }
+  }
+
+  prove every server in servers {
+    server.weight > 0 or parts_in(subset.shares, server.name) == 0
+  }
+
+  prove every server in servers {
+    parts_in(subset.shares, server.name)
+      == parts_in_arc(servers, clients, ring.width, position, server)
+  }
+
+  subset
 }

@@ -7,7 +7,8 @@
 
 pub module
 
-part arcs, traffic, proofs/agreement, proofs/balance, proofs/blame, proofs/reach
+part arcs, layout, traffic
+part proofs/agreement, proofs/balance, proofs/blame, proofs/layout, proofs/reach
 
 // A client that crashed on an odd server list would take the whole fleet with it.
 must not panic
@@ -74,6 +75,7 @@ pub fn Ring.new(servers: [Server], clients: Int, minimum: Int) -> Ring fails Pro
   claim succeeds == is_acceptable(servers, clients, minimum)
   claim if succeeds {
     are_active_of(result.servers, servers)
+      and result.is_made_from(servers)
       and result.total_weight == weight
       and result.clients == clients
       and result.minimum == min(minimum, servers.count(server => server.weight > 0))
@@ -104,7 +106,10 @@ pub fn Ring.subset(self, position: Int) -> Subset fails Problem {
   claim terminates
   claim succeeds == (0 <= position < @clients)
   claim if fails problem { problem == :position_out_of_range(position) }
-  claim if succeeds { result.shares.size >= @minimum }
+  claim if succeeds {
+    result.shares.size == @servers_in_reach(position) >= @minimum
+  }
+
   claim if succeeds { result.total_parts == @width * @total_weight }
   claim if succeeds {
     every i, server in @servers { result.parts_of(server.name) == @length_in_arc(i, position) }
@@ -155,6 +160,10 @@ fn active_servers(servers: [Server]) -> List<Server> fails Problem {
   claim succeeds == is_well_formed(servers)
   claim if fails problem { blames_first_bad_server(problem, servers) }
   claim if succeeds { is_in_name_order(result) and are_active_of(result, servers) }
+  claim if succeeds {
+    is_permutation(result, servers.filter(server => server.weight > 0))
+  }
+
   claim if succeeds { result.size == servers.count(server => server.weight > 0) }
   claim if succeeds {
     result.sum(server => server.weight) == servers.sum(server => server.weight)
@@ -281,4 +290,14 @@ pub spec fn Ring.length_in_arc(self, i: Int, position: Int) -> Int {
   require 0 <= i < @servers.size
 
   arc_length(@edges, @total_weight, i, position, @width)
+}
+
+// How many servers are in that arc.
+pub spec fn Ring.servers_in_reach(self, position: Int) -> Int {
+  servers_reached(@edges, @total_weight, position, @width)
+}
+
+// Whether the ring has just the servers of this list that take traffic.
+pub spec fn Ring.is_made_from(self, servers: [Server]) -> Bool {
+  is_well_formed(servers) and is_permutation(@servers, servers.filter(server => server.weight > 0))
 }

@@ -1,0 +1,32 @@
+// What an arc holds, in terms of just the list that a caller passes in, which may be in any order.
+// These definitions are never compiled. They share nothing with the code or with a ring's edges, so
+// that proved.stet can check the one against the other.
+part of subsets
+
+// How much of a server's stretch is in the arc of `width` slots that starts at slot `position`.
+pub spec fn parts_in_arc(
+  servers: [Server],
+  clients: Int,
+  width: Int,
+  position: Int,
+  server: Server,
+) -> Int {
+  slot = servers.sum(each => each.weight)
+  start = position * slot
+  end = (position + width) * slot
+  from = weight_before(servers, server.name) * clients
+  to = from + server.weight * clients
+
+  // An arc that passes the end of the circle meets the servers again, one lap on.
+  lap = slot * clients
+  max(min(to, end) - max(from, start), 0) + max(min(to + lap, end) - max(from + lap, start), 0)
+}
+
+pub spec fn weight_before(servers: [Server], name: Str) -> Int {
+  servers.sum(server => if server.name < name { server.weight } else { 0 })
+}
+
+// How many servers a client would get, if arcs had this width.
+pub spec fn servers_in_arc(servers: [Server], clients: Int, width: Int, position: Int) -> Int {
+  servers.count(server => parts_in_arc(servers, clients, width, position, server) > 0)
+}
