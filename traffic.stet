@@ -49,9 +49,10 @@ pub fn Subset.parts_of(self, server: Str) -> Int {
 }
 
 // Picks the server for a request. All 64 bits have to be random, since it's the high ones that
-// decide. Each server's chance is then within 2^-64 of its fraction.
+// decide. Each server's chance is then within 2^-64 of its fraction (proofs/picks.stet).
 pub fn Subset.pick(self, random: u64) -> Str {
   claim terminates
+  claim @includes(result)
   claim @is_holder(result, random * @total_parts / (1 << 64))
 
   @server_at(Int(random.mul_high(u64(@total_parts))))
