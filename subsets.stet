@@ -8,7 +8,8 @@
 pub module
 
 part arcs, layout, traffic
-part proofs/agreement, proofs/balance, proofs/blame, proofs/layout, proofs/picks, proofs/reach
+part proofs/agreement, proofs/balance, proofs/blame, proofs/few, proofs/layout, proofs/picks
+part proofs/reach
 
 // A client that crashed on an odd server list would take the whole fleet with it.
 must not panic

@@ -238,6 +238,29 @@ test "the promises hold for very uneven weights" (drawn: [u32; 6], clients: u8, 
   expect_promises(drawn.map(weight => Int(weight)) + [1], Int(clients) + 1, minimum)
 }
 
+// Returns how many clients have each number of servers.
+fn subset_sizes(servers: [Server], clients: Int, minimum: Int) -> Map<Int, Int> {
+  ring = Ring(servers, clients, minimum)
+  var sizes = Map<Int, Int>()
+  for position in 0..clients { sizes.increment(ring.subset(position).shares.size) }
+  sizes
+}
+
+test "one heavy server widens the subsets by as much as README.md says" {
+  var servers = List.filled_by(1000, i => Server { name: "s{i}" })
+  expect subset_sizes(servers, clients: 1000, minimum: 10) == Map.of_pairs([(10, 1000)])
+
+  servers[0].weight = 100
+  sizes = subset_sizes(servers, clients: 1000, minimum: 10)
+  expect sizes.keys().min() == 10 and sizes.keys().max() == 110
+  expect sizes[110] > 500
+}
+
+test "with equal weights, the proved limit on connections can be reached" {
+  // That's the minimum of 2, plus 4 servers for 5 clients rounded up.
+  expect subset_sizes(weighing([1, 1, 1, 1]), clients: 5, minimum: 2).keys().max() == 3
+}
+
 test "nothing overflows on the longest circle" {
   most = Int.max_value()
   expect_promises([most - 1, 1], clients: 1, minimum: 2)
