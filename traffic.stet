@@ -36,6 +36,7 @@ fn subset_of(take shares: List<Share>) -> Subset {
 pub fn Subset.servers(self) -> List<Text> {
   claim terminates
   claim every name: Text { result.has(name) == @includes(name) }
+  claim are_in_order(result)
 
   @shares.map(share => share.server)
 }
@@ -85,6 +86,7 @@ pub fn Subset.changes_from(self, connected: [Text]) -> Changes {
   }
 
   claim has_no_repeats(result.open) and has_no_repeats(result.close)
+  claim are_in_order(result.open) and keep_order_of(result.close, connected)
 
   wanted = @servers()
   Changes { open: missing_from(connected, wanted), close: missing_from(wanted, connected) }
@@ -96,10 +98,17 @@ fn missing_from(names: [Text], candidates: [Text]) -> List<Text> {
     result.has(name) == (candidates.has(name) and not names.has(name))
   }
 
-  claim has_no_repeats(result)
+  claim has_no_repeats(result) and keep_order_of(result, candidates)
+  claim if are_in_order(candidates) { are_in_order(result) }
 
   var seen = Set.of(names), missing = List<Text>()
-  for name in candidates {
+  for at, name in candidates {
+    invariant every other: Text {
+      missing.has(other) == (candidates[..at].has(other) and not names.has(other))
+    }
+
+    invariant keep_order_of(missing, candidates)
+    invariant if are_in_order(candidates) { are_in_order(missing) }
     invariant every other: Text { seen.has(other) == (names.has(other) or missing.has(other)) }
 
     if seen.add(name) { missing.push(name) }
@@ -140,5 +149,20 @@ pub spec fn Subset.includes(self, server: Str) -> Bool {
 pub spec fn has_no_repeats(names: [Text]) -> Bool {
   every i, name in names {
     every j in 0..i { names[j] != name }
+  }
+}
+
+pub spec fn are_in_order(names: [Text]) -> Bool {
+  every i, name in names {
+    every j in 0..i { names[j] < name }
+  }
+}
+
+// Whether the names come in the order in which `given` first has each of them.
+pub spec fn keep_order_of(names: [Text], given: [Text]) -> Bool {
+  every i, name in names {
+    every j in 0..i {
+      (given.find(names[j]) else given.size) < (given.find(name) else 0)
+    }
   }
 }
