@@ -41,7 +41,6 @@ pub fn fleet(servers: [Server], clients: Int, minimum: Int) -> List<Subset> {
   ring = Ring(servers, clients, minimum)
   var all = List<Subset>()
   for position in 0..clients {
-    invariant all.size == position
     invariant every subset in all { subset.total_parts == ring.width * ring.total_weight }
     invariant every i, server in ring.servers {
       all.sum(subset => parts_in(subset.shares, server.name))
@@ -145,7 +144,6 @@ pub fn connections(
   ring = Ring(servers, clients, minimum)
   subset = ring.subset(position)
   proof ring.reaches_few(position, lightest, heaviest)
-  prove heaviest >= 1
   prove max(ring.minimum - 1, 0) * heaviest * clients <= (minimum - 1) * heaviest * clients
   subset.servers().size
 }

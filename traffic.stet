@@ -108,7 +108,6 @@ fn missing_from(names: [Text], candidates: [Text]) -> List<Text> {
     }
 
     invariant keep_order_of(missing, candidates)
-    invariant if are_in_order(candidates) { are_in_order(missing) }
     invariant every other: Text { seen.has(other) == (names.has(other) or missing.has(other)) }
 
     if seen.add(name) { missing.push(name) }

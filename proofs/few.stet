@@ -12,8 +12,6 @@ pub proof fn Ring.reaches_few(self, position: Int, lightest: Int, heaviest: Int)
   count = @servers.size
   shortest = lightest * @clients
   longest = heaviest * @clients
-  prove every i in 0..count { shortest <= @edges[i + 1] - @edges[i] <= longest }
-  prove longest >= 0
   if @width > 1 {
     prove every other in 0..@clients {
       (@width - 1) * @total_weight

@@ -50,6 +50,8 @@ proof fn Ring.same_arc(self, servers: [Server], width: Int, position: Int) {
 
   prove servers_reached(@edges, @total_weight, position, width)
     == @servers.count(server => parts_in_arc(servers, @clients, width, position, server) > 0)
+
+  // The list also has servers of weight 0, but no arc reaches those.
   prove every server in servers {
     server.weight > 0 or parts_in_arc(servers, @clients, width, position, server) == 0
   }
@@ -64,8 +66,7 @@ proof fn Ring.edge_is_weight_before(self, servers: [Server], i: Int) {
     @edges[j] == @servers[..j].sum(server => server.weight) * @clients
   }
 
+  // On the ring, the servers with earlier names are just the first i.
   prove weight_before(@servers[i..], name) == 0
   prove weight_before(@servers[..i], name) == @servers[..i].sum(server => server.weight)
-  prove weight_before(@servers, name) == @servers[..i].sum(server => server.weight)
-  prove weight_before(servers, name) == weight_before(@servers, name)
 }
