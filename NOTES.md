@@ -9,14 +9,14 @@
 2. When all clients send equal traffic, each server's combined share is exactly its share of the weight. So a server of weight 0 gets nothing.
 3. I get at least the minimum number of different servers if that many have positive weight, and otherwise all that have.
 4. My arc is no wider than it takes to give every client that minimum.
-5. Clients that know the same servers agree, whatever order each heard of them in.
+5. Clients that know the same servers agree, whatever order each heard of them in. If the list is bad, they agree on what's wrong with it.
 6. My picks go only to my own servers, and as often as my fractions say.
 7. After I open and close what I'm told to, I'm connected to just my new servers, and no connection that I still need was closed.
 
 ## Other rules
 - Names are compared byte by byte, so "s10" comes before "s2", and "A" and "a" are different servers.
 - A name that's listed twice is refused even if one of its weights is 0, since it's unclear which was meant.
-- If the input has several problems, the one reported is the first of these: the client count, the minimum, a bad server, the total weight. Of several bad servers it's the first by name, and a name that's repeated and has a negative weight is reported as negative. So the order of the list never decides it.
+- If the input has several problems, the one reported is the first of these: the client count, the minimum, a bad server, the total weight. Of several bad servers it's the first by name, and a name that's repeated and has a negative weight is reported as negative.
 - A minimum of 0 gives the same subsets as a minimum of 1.
 - Connections to open are listed in order of name, and those to close in the order that they were given.
 - A resize moves every arc along the circle, and nothing is done to keep the number of changed connections as small as possible.

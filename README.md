@@ -63,11 +63,20 @@ A ring costs one sort of the servers and a subset one pass over them, however ma
 ## What's proved
 For every input:
 - A client's fractions are positive, and add up to exactly one.
-- When all clients send equal traffic, each server's combined share is exactly its share of the weight (proved.stet). Nothing goes to a server that has weight 0 or isn't listed.
-- Every client gets at least the minimum number of different servers, or all those of positive weight if there are fewer. No narrower whole number of slots would do that for every client.
-- The order of the server list makes no difference to the ring.
-- `server_at` gives each server one run of as many numbers as it has parts. `pick` gives the server at `random * total_parts / 2^64`, rounded down.
-- `changes_from` opens just the subset's servers that aren't connected, closes just the connections that aren't in the subset, and lists none twice.
-- Input is refused in just the cases above, and nothing overflows or panics. The exception is a `part` outside 0..`total_parts`, which `server_at` checks at run time, and panics on.
+- When all clients send equal traffic, each server's combined share is exactly its share of the weight. Nothing goes to a server that has weight 0 or isn't listed.
+- Every client gets at least the minimum number of different servers, or all those of positive weight if there are fewer.
+- A client's fractions are just what its arc covers, and with any narrower whole number of slots some client would miss that minimum. This is proved against layout.stet, which describes an arc from the caller's list alone.
+- With a minimum of 1 or more, a client has fewer than `2 + (total weight / clients + (minimum - 1) * heaviest) / lightest` servers, counting only positive weights. With equal weights, that's at most the minimum plus the servers per client, rounded up.
+- The order of the server list makes no difference. Two orders give the same ring, or are both refused with the same `Problem`.
+- Picks go only to the client's own servers. Of the numbers below `total_parts`, `server_at` gives each server for exactly as many as it has parts. Of all 2^64 numbers, `pick` gives each server for its fraction of them, rounded up or down.
+- `changes_from` opens just the subset's servers that aren't connected, closes just the connections that aren't in the subset, and lists none twice. `servers()` and `open` are in order of name, and `close` is in the order given.
+- Input is refused in just the cases above, and accepted in all others. The `Problem` is one that the input really has, and if it has several, the first in the order that NOTES.md gives.
+- Every call on a ring or a subset ends, as does making a ring, and nothing overflows or panics, except as follows.
 
-Which `Problem` is reported, and the order of the names in `servers()` and in the changes, are only tested. The tests also compare arcs and shares with a model that walks the circle one cell at a time, and check a fleet of 5,000 clients and 10,000 servers.
+**Checked at run time.** `server_at` panics on a `part` outside 0..`total_parts`.
+
+**Where the proofs stop.** They suppose that memory doesn't run out, and say nothing of how long a call takes. They can't show that your clients agree on their input, send equal traffic or supply evenly random numbers.
+
+**Only tested.** The wording of each `Problem`, and that "in order of name" means byte by byte. The tests also compare arcs and shares with a model that walks the circle one cell at a time, and check a fleet of 5,000 clients and 10,000 servers.
+
+The claims about a whole fleet, and about one client from its input to its subset, are in proved.stet. Those about the order of the list and the counts of picks are in proofs/agreement.stet and proofs/picks.stet. `stet prove --list-claims` lists them all.
