@@ -313,6 +313,18 @@ test "evenly spread random numbers load the servers by weight" {
   expect requests == Map.of_pairs([("a", 384), ("b", 128), ("d", 256), ("e", 256)])
 }
 
+test "32-bit and 63-bit random numbers reach every server" {
+  ring = Ring(List.filled_by(100, i => Server { name: "s{i}" }), clients: 10, minimum: 10)
+  limit = each(1 << 32, Int.max_value())
+  var rng = random.new(1), used = Set<Text>()
+  for position in 0..10 {
+    subset = ring.subset(position)
+    for _ in 0..500 { used.add(subset.pick(u64(rng.below(limit)))) }
+  }
+
+  expect used.size == 100
+}
+
 test "a resize opens and closes only what differs" {
   before = Ring(weighing([1, 1, 1, 1]), clients: 4, minimum: 2).subset(2)
   after = Ring(weighing([1, 1, 1, 1, 1, 1]), clients: 4, minimum: 2).subset(2)
