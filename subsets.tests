@@ -325,6 +325,32 @@ test "32-bit and 63-bit random numbers reach every server" {
   expect used.size == 100
 }
 
+type Bits = Int where 12 <= it <= 63
+
+test "picks follow the fractions, whatever range the random numbers come from" (
+  drawn: Weights,
+  clients: Clients,
+  minimum: Minimum,
+  bits: Bits,
+  start: u64,
+  seed: Int,
+) {
+  subset = Ring(weighing(drawn.map(weight => Int(weight))), clients, minimum).subset(clients / 2)
+  var rng = random.new(seed), requests = Map<Text, Int>()
+
+  // The range has from 2^bits up to twice as many numbers.
+  size = (u64(1) << bits) + (rng.next() >> (64 - bits))
+  for _ in 0..5000 {
+    requests.increment(subset.pick(start +% rng.next().mul_high(size)))
+  }
+
+  // A fair count is this far out, which is 7 standard deviations, less than once in 10^10 times.
+  for share in subset.shares {
+    expected = 5000 * share.parts / subset.total_parts
+    expect ((requests.get(share.server) else 0) - expected).abs() <= 250
+  }
+}
+
 test "a resize opens and closes only what differs" {
   before = Ring(weighing([1, 1, 1, 1]), clients: 4, minimum: 2).subset(2)
   after = Ring(weighing([1, 1, 1, 1, 1, 1]), clients: 4, minimum: 2).subset(2)
