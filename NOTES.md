@@ -10,7 +10,7 @@
 3. I get at least the minimum number of different servers if that many have positive weight, and otherwise all that have.
 4. My arc is no wider than it takes to give every client that minimum.
 5. Clients that know the same servers agree, whatever order each heard of them in. If the list is bad, they agree on what's wrong with it.
-6. My picks go only to my own servers, and as often as my fractions say.
+6. My picks go only to my own servers, and as often as my fractions say, whichever large range my random numbers come from.
 7. After I open and close what I'm told to, I'm connected to just my new servers, and no connection that I still need was closed.
 
 ## Other rules

@@ -48,7 +48,7 @@ open ["fir"], close ["birch", "cedar"]
 | `ring.subset(position)` | Returns the subset of one client. Positions count from 0. |
 | `subset.shares`, `subset.total_parts` | Each server's fraction is exactly `parts / total_parts`. It isn't reduced, so all of a ring's clients have the same denominator. |
 | `subset.servers()`, `subset.parts_of(name)` | Return the names, and one server's parts, which are 0 if it isn't in the subset. |
-| `subset.pick(random)` | Picks a server from a `u64`. All 64 bits have to be random: a counter or a 32-bit number keeps getting the first server. |
+| `subset.pick(random)` | Picks a server from a `u64` that's drawn evenly from any large range, such as 32 or 64 random bits. The range needs far more numbers than the subset has servers. |
 | `subset.server_at(part)` | Picks with no rounding at all, from a number that you draw below `total_parts`. |
 | `subset.changes_from(connected)` | Lists the connections to open and to close, given the names that you're connected to. |
 
@@ -77,6 +77,6 @@ For every input:
 
 **Where the proofs stop.** They suppose that memory doesn't run out, and say nothing of how long a call takes. They can't show that your clients agree on their input, send equal traffic or supply evenly random numbers.
 
-**Only tested.** The wording of each `Problem`, and that "in order of name" means byte by byte. The tests also compare arcs and shares with a model that walks the circle one cell at a time, and check a fleet of 5,000 clients and 10,000 servers.
+**Only tested.** The wording of each `Problem`, and that "in order of name" means byte by byte. That `pick` follows the fractions when its numbers come from a smaller range than all 2^64. The tests also compare arcs and shares with a model that walks the circle one cell at a time, and check a fleet of 5,000 clients and 10,000 servers.
 
 The claims about a whole fleet, and about one client from its input to its subset, are in proved.stet. Those about the order of the list and the counts of picks are in proofs/agreement.stet and proofs/picks.stet. `stet prove --list-claims` lists them all.

@@ -287,8 +287,9 @@ test "each server is at as many parts as it has" (
   }
 }
 
-fn picked(weights: [Int], number: u64) -> Text {
-  Ring(weighing(weights), clients: 1, minimum: 1).subset(0).pick(number)
+// Picks with the random number that's spread to `point`.
+fn picked(weights: [Int], point: u64) -> Text {
+  Ring(weighing(weights), clients: 1, minimum: 1).subset(0).pick(point *% step_back)
 }
 
 test picked {

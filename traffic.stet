@@ -49,15 +49,22 @@ pub fn Subset.parts_of(self, server: Str) -> Int {
   @shares.first_where(share => share.server == server)?.parts else 0
 }
 
-// Picks the server for a request. All 64 bits have to be random, since it's the high ones that
-// decide. Each server's chance is then within 2^-64 of its fraction (proofs/picks.stet).
+// Picks the server for a request, given a number that's drawn evenly from any large range. If all
+// 64 bits are random, each server's chance is within 2^-64 of its fraction (proofs/picks.stet).
 pub fn Subset.pick(self, random: u64) -> Str {
   claim terminates
   claim @includes(result)
-  claim @is_holder(result, random * @total_parts / (1 << 64))
+  claim @is_holder(result, spread(random) * @total_parts / (1 << 64))
 
-  @server_at(Int(random.mul_high(u64(@total_parts))))
+  @server_at(Int(spread(random).mul_high(u64(@total_parts))))
 }
+
+// 2^64 divided by the golden ratio. It's odd, so no two numbers give the same product.
+const golden_step: u64 = 0x9e37_79b9_7f4a_7c15
+
+// Spreads any range of numbers evenly over all 64 bits. It's the high ones that choose a server,
+// and in a 32-bit random number those are always 0.
+fn spread(number: u64) -> u64 { number *% golden_step }
 
 // Returns the server that has one of the parts, which are numbered from 0 in the order of `shares`.
 // If `part` is drawn evenly from 0..total_parts, each server's chance is exactly its fraction.

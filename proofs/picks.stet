@@ -22,17 +22,17 @@ pub proof fn Subset.picks_are_fair(self, server: Str) {
   spec count = range_list(0, 1 << 64).count(n => @pick(u64(n)) == server)
   claim (count - 1) * @total_parts < @parts_of(server) * (1 << 64) < (count + 1) * @total_parts
 
-  // They are the numbers from `first` up to `end`.
+  // They are the numbers that are spread to those from `first` up to `end`.
   from = @parts_before(server)
   to = from + @parts_of(server)
   first = (from * (1 << 64)).ceil_div(@total_parts)
   end = (to * (1 << 64)).ceil_div(@total_parts)
   @run_is_inside(server)
-  prove every n in 0..1 << 64 { (@pick(u64(n)) == server) == (first <= n < end) } by {
-    @holds_one_run(server, @pick(u64(n)), n * @total_parts / (1 << 64))
+  prove every n in 0..1 << 64 { (@pick(u64(n)) == server) == (first <= spread(u64(n)) < end) } by {
+    @holds_one_run(server, @pick(u64(n)), spread(u64(n)) * @total_parts / (1 << 64))
   }
 
-  size_of_range(1 << 64, first, end)
+  spread_keeps_counts(first, end)
   prove count == end - first
 }
 
@@ -71,4 +71,50 @@ proof fn size_of_range(upto: Int, from: Int, to: Int) {
   decreases upto
 
   if upto > 0 { size_of_range(upto - 1, from, to) }
+}
+
+// As many numbers are spread into a range as it has room for.
+proof fn spread_keeps_counts(from: Int, to: Int) {
+  require 0 <= from <= to <= 1 << 64
+  claim range_list(0, 1 << 64).count(n => from <= spread(u64(n)) < to) == to - from
+  decreases to
+
+  if from < to {
+    spread_keeps_counts(from, to - 1)
+    last = u64(to - 1)
+    spread_is_undone(last)
+    prove every n in 0..1 << 64 { (spread(u64(n)) == last) == (n == unspread(last)) } by {
+      spread_is_undone(u64(n))
+    }
+
+    count_differs_at(
+      range_list(0, 1 << 64),
+      Int(unspread(last)),
+      n => from <= spread(u64(n)) < to,
+      n => from <= spread(u64(n)) < to - 1,
+    )
+  }
+}
+
+// Multiplying by this undoes multiplying by `golden_step`.
+const step_back: u64 = 0xf1de_83e1_9937_733d
+
+spec fn unspread(number: u64) -> u64 { number *% step_back }
+
+proof fn spread_is_undone(number: u64) {
+  claim unspread(spread(number)) == number and spread(unspread(number)) == number
+
+  factors_cancel(number, golden_step, step_back)
+  factors_cancel(number, step_back, golden_step)
+}
+
+proof fn factors_cancel(n: u64, a: u64, b: u64) {
+  require a *% b == 1
+  claim (n *% a) *% b == n
+
+  spec laps = n * a / (1 << 64)
+  spec more = a * b / (1 << 64)
+  prove n *% a == n * a - laps * (1 << 64)
+  prove a * b == 1 + more * (1 << 64)
+  prove (n *% a) * b == n + (n * more - laps * b) * (1 << 64)
 }
