@@ -147,3 +147,25 @@ pub fn connections(
   prove max(ring.minimum - 1, 0) * heaviest * clients <= (minimum - 1) * heaviest * clients
   subset.servers().size
 }
+
+// Makes each of the package's calls, with any arguments that README.md allows. The package's own
+// `must not panic` lets a public function `require` more of its callers, and this doesn't.
+pub fn every_call(
+  servers: [Server],
+  clients: Int,
+  minimum: Int,
+  position: Int,
+  name: Str,
+  random: u64,
+  part: Int,
+  connected: [Text],
+) {
+  claim never panics
+
+  subset = Ring(servers, clients, minimum).subset(position)
+  _ = subset.servers()
+  _ = subset.parts_of(name)
+  _ = subset.pick(random)
+  if 0 <= part < subset.total_parts { _ = subset.server_at(part) }
+  _ = subset.changes_from(connected)
+}

@@ -73,6 +73,7 @@ pub fn Ring.new(servers: [Server], clients: Int, minimum: Int) -> Ring fails Pro
   spec weight = servers.sum(server => server.weight)
 
   claim terminates
+  claim never panics
   claim succeeds == is_acceptable(servers, clients, minimum)
   claim if succeeds {
     are_active_of(result.servers, servers)
