@@ -59,6 +59,8 @@ A ring costs one sort of the servers and a subset one pass over them, however ma
 ## What the balance depends on
 - All clients have to use the same servers, weights, client count and minimum, with one client at each position. While news of a resize is spreading, the load is only approximate.
 - The minimum isn't a maximum. An arc has to be wide enough to get past the heaviest servers, and an arc of that width elsewhere covers many light ones. With 1,000 clients, a minimum of 10 and 1,000 servers of weight 1, each client gets 10 servers. Give one of those a weight of 100, and most clients get about 110.
+- A server counts toward the minimum however small its share is. With 5,000 clients, 4 equal servers and a minimum of 2, the first client sends 99.9% of its traffic to one server.
+- A resize moves every arc, and can replace most connections. With 1,000 equal servers and a minimum of 10, going from 1,000 clients to 1,100 closes about 95% of them.
 
 ## What's proved
 For every input:
@@ -75,6 +77,8 @@ For every input:
 - Every call on a ring or a subset ends, as does making a ring, and nothing overflows or panics, except as follows.
 
 **Checked at run time.** `server_at` panics on a `part` outside 0..`total_parts`.
+
+**In your own proofs.** Write `claim never panics` on the function that calls the package. Under a `must not panic` line of yours, Stet reports the package's guards as unproved.
 
 **Where the proofs stop.** They suppose that memory doesn't run out, and limit the steps of just `subset`, `pick` and `server_at`. They can't show that your clients agree on their input, send equal traffic or supply evenly random numbers.
 

@@ -256,6 +256,11 @@ test "one heavy server widens the subsets by as much as README.md says" {
   expect sizes[110] > 500
 }
 
+test "a server counts toward the minimum with as small a share as README.md says" {
+  subset = Ring(weighing([1, 1, 1, 1]), clients: 5000, minimum: 2).subset(0)
+  expect subset.shares == [Share { server: "a", parts: 5000 }, Share { server: "b", parts: 4 }]
+}
+
 test "with equal weights, the proved limit on connections can be reached" {
   // That's the minimum of 2, plus 4 servers for 5 clients rounded up.
   expect subset_sizes(weighing([1, 1, 1, 1]), clients: 5, minimum: 2).keys().max() == 3
@@ -370,6 +375,23 @@ test "the connections may be none, unsorted, repeated or to servers that have go
   expect subset.changes_from([]) == Changes { open: ["a", "c"], close: [] }
   expect subset.changes_from(["z", "c", "b", "z", "c"])
     == Changes { open: ["a"], close: ["z", "b"] }
+}
+
+// Returns how many of 1,000 clients' 10,000 connections are closed when more clients join.
+fn closed_by_joining(joining: Int) -> Int {
+  servers = List.filled_by(1000, i => Server { name: "s{i}" })
+  before = Ring(servers, clients: 1000, minimum: 10)
+  after = Ring(servers, clients: 1000 + joining, minimum: 10)
+  var closed = 0
+  for position in 0..1000 {
+    closed += after.subset(position).changes_from(before.subset(position).servers()).close.size
+  }
+
+  closed
+}
+
+test "a resize replaces as many connections as README.md says" {
+  expect 9400 < closed_by_joining(100) < 9600
 }
 
 test "following the changes tracks any run of resizes" (fleets: List<(Weights, Clients, Minimum)>) {
