@@ -113,6 +113,7 @@ fn missing_from(names: [Text], candidates: [Text]) -> List<Text> {
 
   var seen = Set.of(names), missing = List<Text>()
   for at, name in candidates {
+    // `missing` is the answer for the candidates so far, in their order.
     invariant every other: Text {
       missing.has(other) == (candidates[..at].has(other) and not names.has(other))
     }

@@ -10,6 +10,4 @@ proof fn walk_finds_first(servers: [Server], sorted: [Server], i: Int) {
 
   claim are_good_before(servers, sorted[i].name)
   claim if i > 0 and sorted[i - 1].name == sorted[i].name { is_repeated(servers, sorted[i].name) }
-
-  if i > 0 and sorted[i - 1].name == sorted[i].name { prove is_repeated(sorted, sorted[i].name) }
 }

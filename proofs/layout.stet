@@ -40,7 +40,6 @@ proof fn Ring.same_arc(self, servers: [Server], width: Int, position: Int) {
   claim servers_reached(@edges, @total_weight, position, width)
     == servers_in_arc(servers, @clients, width, position)
 
-  prove @total_weight == servers.sum(server => server.weight)
   prove every i, server in @servers {
     arc_length(@edges, @total_weight, i, position, width)
       == parts_in_arc(servers, @clients, width, position, server)

@@ -33,7 +33,6 @@ pub proof fn Subset.picks_are_fair(self, server: Str) {
   }
 
   spread_keeps_counts(first, end)
-  prove count == end - first
 }
 
 // Where a server's run of parts starts. One that isn't in the subset has an empty run there.
@@ -82,7 +81,6 @@ proof fn spread_keeps_counts(from: Int, to: Int) {
   if from < to {
     spread_keeps_counts(from, to - 1)
     last = u64(to - 1)
-    spread_is_undone(last)
     prove every n in 0..1 << 64 { (spread(u64(n)) == last) == (n == unspread(last)) } by {
       spread_is_undone(u64(n))
     }
@@ -112,6 +110,7 @@ proof fn factors_cancel(n: u64, a: u64, b: u64) {
   require a *% b == 1
   claim (n *% a) *% b == n
 
+  // Both products only lose multiples of 2^64 when they wrap.
   spec laps = n * a / (1 << 64)
   spec more = a * b / (1 << 64)
   prove n *% a == n * a - laps * (1 << 64)
