@@ -73,15 +73,15 @@ For every input:
 - Picks go only to the client's own servers. Of the numbers below `total_parts`, `server_at` gives each server for exactly as many as it has parts. Of all 2^64 numbers, `pick` gives each server for its fraction of them, rounded up or down.
 - `changes_from` opens just the subset's servers that aren't connected, closes just the connections that aren't in the subset, and lists none twice. `servers()` and `open` are in order of name, and `close` is in the order given.
 - Input is refused in just the cases above, and accepted in all others. The `Problem` is one that the input really has, and if it has several, the first in the order that NOTES.md gives.
-- A subset takes a few steps for each server and each byte of its name, however many clients there are. A pick takes at most 64 steps, however many servers there are, and allocates nothing. A step is about one pass of a loop.
+- A pick allocates no memory.
 - Every call on a ring or a subset ends, as does making a ring, and nothing overflows or panics, except as follows.
 
 **Checked at run time.** `server_at` panics on a `part` outside 0..`total_parts`.
 
 **In your own proofs.** Write `claim never panics` on the function that calls the package. Under a `must not panic` line of yours, Stet reports the package's guards as unproved.
 
-**Where the proofs stop.** They suppose that memory doesn't run out, and limit the steps of just `subset`, `pick` and `server_at`. They can't show that your clients agree on their input, send equal traffic or supply evenly random numbers.
+**Where the proofs stop.** They suppose that memory doesn't run out, and say nothing of how long a call takes. They can't show that your clients agree on their input, send equal traffic or supply evenly random numbers.
 
-**Only tested.** The wording of each `Problem`, and that "in order of name" means byte by byte. That `pick` follows the fractions when its numbers come from a smaller range than all 2^64. The tests also compare arcs and shares with a model that walks the circle one cell at a time, check a fleet of 5,000 clients and 10,000 servers, and time a ring and a resize of 500,000 servers.
+**Only tested.** The wording of each `Problem`, and that "in order of name" means byte by byte. That `pick` follows the fractions when its numbers come from a smaller range than all 2^64. The tests also compare arcs and shares with a model that walks the circle one cell at a time, check a fleet of 5,000 clients and 10,000 servers, and time a ring, a resize and a million picks with 500,000 servers.
 
 The claims about a whole fleet, and about one client from its input to its subset, are in proved.stet. Those about the order of the list and the counts of picks are in proofs/agreement.stet and proofs/picks.stet. `stet prove --list-claims` lists them all.

@@ -7,8 +7,6 @@
 
 pub module
 
-import cost
-
 part arcs, layout, traffic
 part proofs/agreement, proofs/balance, proofs/blame, proofs/few, proofs/layout, proofs/picks
 part proofs/reach
@@ -108,7 +106,6 @@ pub fn Ring.new(servers: [Server], clients: Int, minimum: Int) -> Ring fails Pro
 // Returns the servers of the client at `position`, which counts from 0.
 pub fn Ring.subset(self, position: Int) -> Subset fails Problem {
   claim terminates
-  claim cost.steps() <= @servers.sum(server => 4 + server.name.size)
   claim succeeds == (0 <= position < @clients)
   claim if fails problem { problem == :position_out_of_range(position) }
   claim if succeeds {

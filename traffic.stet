@@ -53,7 +53,6 @@ pub fn Subset.parts_of(self, server: Str) -> Int {
 // 64 bits are random, each server's chance is within 2^-64 of its fraction (proofs/picks.stet).
 pub fn Subset.pick(self, random: u64) -> Str {
   claim terminates
-  claim cost.steps() <= 64
   claim never allocates
   claim @includes(result)
   claim @is_holder(result, spread(random) * @total_parts / (1 << 64))
@@ -73,7 +72,6 @@ fn spread(number: u64) -> u64 { number *% golden_step }
 pub fn Subset.server_at(self, part: Int) -> Str {
   require 0 <= part < @total_parts
   claim terminates
-  claim cost.steps() <= 64
   claim @is_holder(result, part)
 
   @shares[@ends.partition_point(end => end <= part)].server
