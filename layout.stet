@@ -1,6 +1,6 @@
 // What an arc holds, in terms of just the list that a caller passes in, which may be in any order.
-// These definitions are never compiled. They share nothing with the code or with a ring's edges, so
-// that proved.stet can check the one against the other.
+// These definitions are never compiled. They share nothing with the code or with a ring's
+// stretches, so that proved.stet can check the one against the other.
 part of subsets
 
 // How much of a server's stretch is in the arc of `width` slots that starts at slot `position`.

@@ -7,9 +7,8 @@
 
 pub module
 
-part arcs, layout, traffic
+part arcs, layout, traffic, width
 part proofs/agreement, proofs/balance, proofs/blame, proofs/few, proofs/layout, proofs/picks
-part proofs/reach
 
 // A client that crashed on an odd server list would take the whole fleet with it.
 must not panic
@@ -52,20 +51,14 @@ pub type Ring {
   pub readonly minimum: Int,
   // The number of slots in each client's arc.
   pub readonly width: Int,
-  // Server i stretches from edges[i] up to edges[i + 1].
-  edges: List<Int>,
+  // Where each of the servers lies.
+  stretches: List<Stretch>,
 }
   claim is_in_name_order(@servers) and every server in @servers { server.weight > 0 }
   claim @clients >= 1 and @total_weight >= 1 and @total_weight * @clients <= Int.max_value()
   claim @total_weight == @servers.sum(server => server.weight)
-  claim are_edges_of(@edges, @servers, @clients)
-  claim is_circle(@edges, @total_weight, @clients)
-  claim 0 <= @minimum <= @servers.size and 1 <= @width <= @clients
-  claim all_reach(@edges, @total_weight, @clients, @width, @minimum)
-  // No narrower arc would do.
-  claim every width in 1..@width {
-    not all_reach(@edges, @total_weight, @clients, width, @minimum)
-  }
+  claim are_stretches_of(@stretches, @servers, @clients)
+  claim 0 <= @minimum <= @servers.size and is_narrowest(@stretches, @clients, @width, @minimum)
 
 // Lays out the servers, which may be given in any order, and chooses the narrowest arc with which
 // every client reaches `minimum` of them.
@@ -97,10 +90,10 @@ pub fn Ring.new(servers: [Server], clients: Int, minimum: Int) -> Ring fails Pro
   total_weight = add_weights(active) else fail :too_large
   if total_weight.checked_mul(clients) is none { fail :too_large }
 
-  edges = edges_of(active, clients)
+  stretches = lay_on_one_circle(active, clients, total_weight)
   reach = min(minimum, active.size)
-  width = narrowest_width(edges, total_weight, clients, reach)
-  Ring { servers: active, total_weight, clients, minimum: reach, width, edges }
+  width = if reach == 0 { 1 } else { narrowest_on_one_circle(stretches, clients, reach) }
+  Ring { servers: active, total_weight, clients, minimum: reach, width, stretches }
 }
 
 // Returns the servers of the client at `position`, which counts from 0.
@@ -126,18 +119,13 @@ pub fn Ring.subset(self, position: Int) -> Subset fails Problem {
   if position < 0 or position >= @clients { fail :position_out_of_range(position) }
 
   // The arc is in two pieces, and the second is empty unless it passes the end of the circle.
-  slots_before_end = min(@width, @clients - position)
-  start = position * @total_weight
-  end = (position + slots_before_end) * @total_weight
-  wrapped_end = (@width - slots_before_end) * @total_weight
+  end = position + min(@width, @clients - position)
+  wrapped_end = @width - (end - position)
 
   var shares = List<Share>()
-  for i, server in @servers {
-    invariant shares.sum(share => share.parts)
-      == overlap(0, @edges[i], start, end) + overlap(0, @edges[i], 0, wrapped_end)
+  for i, stretch in @stretches {
     invariant are_distinct_shares(shares)
-    invariant shares.size
-      == range_list(0, i).count(j => arc_length(@edges, @total_weight, j, position, @width) > 0)
+    invariant shares.size == servers_reached(@stretches[..i], @clients, position, @width)
     invariant every share in shares {
       any j in 0..i { @servers[j].name == share.server }
     }
@@ -146,12 +134,10 @@ pub fn Ring.subset(self, position: Int) -> Subset fails Problem {
       parts_in(shares, @servers[j].name) == @length_in_arc(j, position)
     }
 
-    from = @edges[i]
-    to = @edges[i + 1]
-    parts = overlap(from, to, start, end) + overlap(from, to, 0, wrapped_end)
-    prove parts == @length_in_arc(i, position)
-    prove every share in shares { share.server < server.name }
-    if parts > 0 { shares.push(Share { server: server.name, parts }) }
+    if stretch.meets(position, end) or stretch.meets(0, wrapped_end) {
+      parts = stretch.overlap(position, end) + stretch.overlap(0, wrapped_end)
+      shares.push(Share { server: @servers[i].name, parts })
+    }
   }
 
   subset_of(shares)
@@ -171,7 +157,7 @@ fn active_servers(servers: [Server]) -> List<Server> fails Problem {
     result.sum(server => server.weight) == servers.sum(server => server.weight)
   }
 
-  sorted = servers.sorted_by(server => server.name[..])
+  var sorted = servers.sorted_by(server => server.name[..])
   for i, server in sorted {
     invariant is_well_formed(sorted[..i])
 
@@ -188,7 +174,8 @@ fn active_servers(servers: [Server]) -> List<Server> fails Problem {
     }
   }
 
-  sorted.filter(server => server.weight > 0)
+  sorted.retain(server => server.weight > 0)
+  sorted
 }
 
 // Returns none if the total doesn't fit in an Int.
@@ -200,19 +187,6 @@ fn add_weights(servers: [Server]) -> Int? {
   var total = 0
   for server in servers { total = try total.checked_add(server.weight) }
   total
-}
-
-fn edges_of(servers: [Server], clients: Int) -> List<Int> {
-  spec weight = servers.sum(server => server.weight)
-
-  proved require clients >= 1 and weight * clients <= Int.max_value()
-  proved require every server in servers { server.weight > 0 }
-  claim are_edges_of(result, servers, clients) and is_circle(result, weight, clients)
-
-  var edges: List<Int> = [0]
-  for i, server in servers { edges.push(edges[i] + server.weight * clients) }
-
-  edges
 }
 
 // The claims above are written in terms of these definitions, which are never compiled.
@@ -281,22 +255,16 @@ spec fn is_in_name_order(servers: [Server]) -> Bool {
   }
 }
 
-// Each server's stretch is as long as its weight times the number of clients.
-spec fn are_edges_of(edges: [Int], servers: [Server], clients: Int) -> Bool {
-  edges.size == servers.size + 1
-    and every i, server in servers { edges[i + 1] - edges[i] == server.weight * clients }
-}
-
 // How much of server i's stretch is in the arc of the client at `position`.
 pub spec fn Ring.length_in_arc(self, i: Int, position: Int) -> Int {
   require 0 <= i < @servers.size
 
-  arc_length(@edges, @total_weight, i, position, @width)
+  arc_length(@stretches[i], @clients, position, @width)
 }
 
 // How many servers are in that arc.
 pub spec fn Ring.servers_in_reach(self, position: Int) -> Int {
-  servers_reached(@edges, @total_weight, position, @width)
+  servers_reached(@stretches, @clients, position, @width)
 }
 
 // Whether the ring has just the servers of this list that take traffic.

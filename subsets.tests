@@ -11,7 +11,8 @@ test "servers are laid out by name, leaving out those of weight 0" {
   ring = Ring(servers, clients: 5, minimum: 1)
   expect ring.servers == [Server { name: "a", weight: 1 }, Server { name: "c", weight: 3 }]
   expect ring.total_weight == 4
-  expect ring.edges == [0, 5, 20]
+  expect ring.stretches
+    == [Stretch { from: 0, to: 5, slot: 4 }, Stretch { from: 5, to: 20, slot: 4 }]
 }
 
 // Clients that ordered these differently, as two versions of the package might, would unbalance the
@@ -79,7 +80,7 @@ test "a name that's listed twice is refused, even with a weight of 0" {
 test "the circle can be as long as the largest Int, and no longer" {
   most = Int.max_value()
   expect Ring(weighing([most - 1, 1]), clients: 1, minimum: 1).total_weight == most
-  expect Ring(weighing([3, 4]), clients: most / 7, minimum: 1).edges.last() == most
+  expect Ring(weighing([3, 4]), clients: most / 7, minimum: 1).stretches[1].to == most
   expect Ring(weighing([most, 1]), clients: 1, minimum: 1) fails :too_large
   expect Ring(weighing([3, 4]), clients: most / 7 + 1, minimum: 1) fails :too_large
 }

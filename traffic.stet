@@ -24,6 +24,7 @@ fn subset_of(take shares: List<Share>) -> Subset {
   claim result.shares == old shares
 
   var total_parts = 0, ends = List<Int>()
+  ends.reserve(shares.size)
   for share in shares {
     total_parts += share.parts
     ends.push(total_parts)

@@ -26,6 +26,6 @@ proof fn servers_decide_ring(one: Ring, other: Ring) {
   require one.servers == other.servers, one.clients == other.clients, one.minimum == other.minimum
   claim identical(one, other)
 
-  prove every i in 0..one.edges.size { one.edges[i] == other.edges[i] }
-  prove one.edges == other.edges
+  prove every i in 0..one.stretches.size { one.stretches[i] == other.stretches[i] }
+  prove one.stretches == other.stretches
 }
