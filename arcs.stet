@@ -1,7 +1,7 @@
 // The arithmetic of arcs: where each server lies, and how much of it an arc covers.
 part of subsets
 
-// Where a server lies on its circle, and the length of a client's slot on that circle.
+// Where a server lies on its zone's circle, and the length of a client's slot on that circle.
 data Stretch { from: Int, to: Int, slot: Int } where 0 <= from < to and slot >= 1
 
 // The first slot that has some of the stretch.
@@ -10,10 +10,31 @@ fn Stretch.first_slot(self) -> Int { @from / @slot }
 // The first slot that lies wholly past the stretch.
 fn Stretch.end_slot(self) -> Int { @to.ceil_div(@slot) }
 
-// Lays the servers end to end on one circle.
+// Lays each zone's servers end to end on that zone's circle.
+fn lay_on_circles(servers: [Server], clients: Int) -> List<Stretch> {
+  proved require clients >= 1 and servers.sum(server => server.weight) * clients <= Int.max_value()
+  proved require every server in servers { server.weight > 0 }
+  claim are_stretches_of(result, servers, clients)
+
+  var weights = Map<Text, Int>()
+  for server in servers { weights.get_or_insert(server.zone, 0) += server.weight }
+
+  var stretches = List<Stretch>(), laid = Map<Text, Int>()
+  for server in servers {
+    from = laid.get(server.zone) else 0
+    to = from + server.weight * clients
+    stretches.push(Stretch { from, to, slot: weights[server.zone] })
+    laid[server.zone] = to
+  }
+
+  stretches
+}
+
+// Does the same for servers that are all in one zone, which needs no lookups.
 fn lay_on_one_circle(servers: [Server], clients: Int, total_weight: Int) -> List<Stretch> {
   proved require clients >= 1 and total_weight * clients <= Int.max_value()
   proved require every server in servers { server.weight > 0 }
+  proved require are_in_one_zone(servers)
   proved require total_weight == servers.sum(server => server.weight)
   claim are_stretches_of(result, servers, clients)
 
@@ -45,11 +66,19 @@ fn Stretch.overlap(self, start: Int, end: Int) -> Int {
 
 // The claims are written in terms of these definitions, which are never compiled.
 
-// A slot is as long as the servers' weight, and a stretch as its server's weight times `clients`.
+spec fn are_in_one_zone(servers: [Server]) -> Bool {
+  every server in servers { server.zone == servers[0].zone }
+}
+
+spec fn weight_in(servers: [Server], zone: Str) -> Int {
+  servers.sum(server => if server.zone == zone { server.weight } else { 0 })
+}
+
+// A slot is as long as its zone's weight, and a stretch as its server's weight times `clients`.
 spec fn are_stretches_of(stretches: [Stretch], servers: [Server], clients: Int) -> Bool {
   stretches.size == servers.size and every i, server in servers {
-    stretches[i].slot == servers.sum(each => each.weight)
-      and stretches[i].from == servers[..i].sum(each => each.weight) * clients
+    stretches[i].slot == weight_in(servers, server.zone)
+      and stretches[i].from == weight_in(servers[..i], server.zone) * clients
       and stretches[i].to == stretches[i].from + server.weight * clients
   }
 }

@@ -3,7 +3,8 @@
 // stretches, so that proved.stet can check the one against the other.
 part of subsets
 
-// How much of a server's stretch is in the arc of `width` slots that starts at slot `position`.
+// How much of a server's stretch is in the arc of `width` slots that starts at slot `position` of
+// its zone's circle.
 pub spec fn parts_in_arc(
   servers: [Server],
   clients: Int,
@@ -11,10 +12,10 @@ pub spec fn parts_in_arc(
   position: Int,
   server: Server,
 ) -> Int {
-  slot = servers.sum(each => each.weight)
+  slot = zone_weight(servers, server.zone)
   start = position * slot
   end = (position + width) * slot
-  from = weight_before(servers, server.name) * clients
+  from = weight_before(servers, server) * clients
   to = from + server.weight * clients
 
   // An arc that passes the end of the circle meets the servers again, one lap on.
@@ -22,8 +23,16 @@ pub spec fn parts_in_arc(
   max(min(to, end) - max(from, start), 0) + max(min(to + lap, end) - max(from + lap, start), 0)
 }
 
-pub spec fn weight_before(servers: [Server], name: Str) -> Int {
-  servers.sum(server => if server.name < name { server.weight } else { 0 })
+pub spec fn zone_weight(servers: [Server], zone: Str) -> Int {
+  servers.sum(server => if server.zone == zone { server.weight } else { 0 })
+}
+
+pub spec fn weight_before(servers: [Server], server: Server) -> Int {
+  servers.sum(each => if each.zone == server.zone and each.name < server.name {
+    each.weight
+  } else {
+    0
+  })
 }
 
 // How many servers a client would get, if arcs had this width.

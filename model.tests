@@ -1,23 +1,35 @@
-// A slow, plain version of the spec, which walks around the circle one cell at a time. It calls
-// nothing in the package.
+// A slow, plain version of the spec, which walks around each circle one cell at a time. It calls
+// nothing in the package. The servers are given in order of name, by their weights and their zones.
 
-// Returns how many cells of each server are in one client's arc.
-pub fn cells_in_arc(weights: [Int], clients: Int, width: Int, position: Int) -> List<Int> {
-  var circle = List<Int>()
-  for server, weight in weights { circle.grow_by(weight * clients, server) }
-
-  slot = circle.size / clients
+// Returns how many cells of each server are in one client's arcs.
+pub fn cells_in_arc(
+  weights: [Int],
+  zones: [Text],
+  clients: Int,
+  width: Int,
+  position: Int,
+) -> List<Int> {
   var cells = List.filled(weights.size, 0)
-  for step in 0..width * slot { cells[circle[(position * slot + step) % circle.size]] += 1 }
+  for zone in Set.of(zones) {
+    var circle = List<Int>()
+    for server, weight in weights {
+      if zones[server] == zone { circle.grow_by(weight * clients, server) }
+    }
+
+    slot = circle.size / clients
+    for step in 0..width * slot { cells[circle[(position * slot + step) % circle.size]] += 1 }
+  }
+
   cells
 }
 
 // Widens the arcs until every client has enough servers.
-pub fn narrowest_width(weights: [Int], clients: Int, minimum: Int) -> Int {
+pub fn narrowest_width(weights: [Int], zones: [Text], clients: Int, minimum: Int) -> Int {
   wanted = min(minimum, weights.count(weight => weight > 0))
   var width = 1
   for position in 0..clients {
-    while cells_in_arc(weights, clients, width, position).count(cells => cells > 0) < wanted {
+    while cells_in_arc(weights, zones, clients, width, position).count(cells => cells > 0)
+        < wanted {
       width += 1
     }
   }

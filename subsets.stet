@@ -1,9 +1,9 @@
 // Tells each client which few servers to use, and in what proportions, so that the clients'
 // independent choices add up to exactly balanced load.
 //
-// The servers lie around a circle, each on a stretch as long as its weight. The same circle is cut
-// into one equal slot for each client, and a client's arc is its own slot and the next few. All
-// arcs have the same number of slots, so every point of the circle is covered equally often.
+// Each zone's servers lie around a circle, each on a stretch as long as its weight. Every circle is
+// cut into one equal slot for each client, and a client's arc is its own slot and the next few, on
+// all of them. All arcs have the same number of slots, so every point is covered equally often.
 
 pub module
 
@@ -14,8 +14,8 @@ part proofs/agreement, proofs/balance, proofs/blame, proofs/few, proofs/layout, 
 must not panic
 
 // A name is anything that all clients spell alike, such as an address. A server of weight 0 gets no
-// traffic.
-pub data Server { name: Text, weight: Int = 1 }
+// traffic. Servers that fail together share a zone, and the empty text is a zone like any other.
+pub data Server { name: Text, weight: Int = 1, zone: Text = "" }
 
 pub type Problem =
   | no_clients
@@ -41,7 +41,8 @@ Problem is Shown {
 }
 
 // The layout that every client works out for itself. Lengths are measured so that they're all whole
-// numbers: a slot is `total_weight` long, and a server's stretch is its weight times `clients`.
+// numbers: a slot is as long as its zone's weight, and a server's stretch is its own weight times
+// `clients`.
 pub type Ring {
   // Those with a positive weight, in order of name.
   pub readonly servers: List<Server>,
@@ -90,9 +91,23 @@ pub fn Ring.new(servers: [Server], clients: Int, minimum: Int) -> Ring fails Pro
   total_weight = add_weights(active) else fail :too_large
   if total_weight.checked_mul(clients) is none { fail :too_large }
 
-  stretches = lay_on_one_circle(active, clients, total_weight)
+  // One zone could go the general way too, but its rings would take up to twice as long.
+  is_one_zone = active.all(server => server.zone == active[0].zone)
+  stretches = if is_one_zone {
+    lay_on_one_circle(active, clients, total_weight)
+  } else {
+    lay_on_circles(active, clients)
+  }
+
   reach = min(minimum, active.size)
-  width = if reach == 0 { 1 } else { narrowest_on_one_circle(stretches, clients, reach) }
+  width = if reach == 0 {
+    1
+  } else if is_one_zone {
+    narrowest_on_one_circle(stretches, clients, reach)
+  } else {
+    narrowest_on_circles(stretches, clients, reach)
+  }
+
   Ring { servers: active, total_weight, clients, minimum: reach, width, stretches }
 }
 

@@ -169,7 +169,9 @@ type Minimum = Int where 0 <= it <= 10
 
 test "the width agrees with the model" (drawn: Weights, clients: Clients, minimum: Minimum) {
   weights = drawn.map(weight => Int(weight))
-  expect width_for(weights, clients, minimum) == model.narrowest_width(weights, clients, minimum)
+  zones = List<Text>.filled(weights.size, "")
+  expect width_for(weights, clients, minimum)
+    == model.narrowest_width(weights, zones, clients, minimum)
 }
 
 test "the shares agree with the model" (drawn: Weights, clients: Clients, minimum: Minimum) {
@@ -177,7 +179,8 @@ test "the shares agree with the model" (drawn: Weights, clients: Clients, minimu
   servers = weighing(weights)
   ring = Ring(servers, clients, minimum)
   for position in 0..clients {
-    cells = model.cells_in_arc(weights, clients, ring.width, position)
+    cells =
+      model.cells_in_arc(weights, servers.map(server => server.zone), clients, ring.width, position)
     expected = List.filled_by(cells.size, i => Share { server: servers[i].name, parts: cells[i] })
     expect ring.subset(position).shares == expected.filter(share => share.parts > 0)
   }

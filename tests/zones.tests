@@ -1,0 +1,170 @@
+// Zones and outages, as a user of the package sees them.
+import random
+import subsets { Changes, Ring, Server, Share, Subset }
+import ../model
+
+const the_four: List<Server> = [
+  Server { name: "ash", weight: 2, zone: "east" },
+  Server { name: "cedar", zone: "east" },
+  Server { name: "birch", zone: "west" },
+  Server { name: "elm", zone: "west" },
+]
+
+// Names the servers "a", "b", "c" and so on.
+fn lettered(entries: [(Int, Text)]) -> List<Server> {
+  List.filled_by(entries.size, i => {
+    Server { name: "{Char(u8('a' + i))}", weight: entries[i].0, zone: entries[i].1 }
+  })
+}
+
+fn describe(subset: Subset) -> Text {
+  shares = subset.shares.map(share => "{share.server} {share.parts}").join(", ")
+  "{shares}, of {subset.total_parts}"
+}
+
+fn fleet_of(ring: Ring) -> List<Subset> {
+  List.filled_by(ring.clients, position => ring.subset(position))
+}
+
+test "a client takes the same slots on every zone's circle" {
+  ring = Ring(the_four, clients: 5, minimum: 2)
+  expect ring.width == 1
+  expect fleet_of(ring).map(describe) == [
+    "ash 3, birch 2, of 5",
+    "ash 3, birch 2, of 5",
+    "ash 3, birch 1, elm 1, of 5",
+    "ash 1, cedar 2, elm 2, of 5",
+    "cedar 3, elm 2, of 5",
+  ]
+}
+
+test "servers that are all in one zone get the same shares as with no zones" {
+  zone = each("east", "")
+  ring = Ring(the_four.map(server => Server { ..server, zone }), clients: 5, minimum: 2)
+  expect describe(ring.subset(2)) == "birch 5, cedar 5, elm 5, of 15"
+}
+
+test "an arc can pass the end of both circles" {
+  ring = Ring(the_four, clients: 5, minimum: 3)
+  expect ring.width == 3
+  expect describe(ring.subset(0)) == "ash 9, birch 5, elm 1, of 15"
+  expect describe(ring.subset(3)) == "ash 4, birch 2, cedar 5, elm 4, of 15"
+}
+
+const odd_zones: List<Server> = [
+  Server { name: "a" },
+  Server { name: "b", zone: "East" },
+  Server { name: "c", zone: "east" },
+  Server { name: "d", zone: "east" },
+  Server { name: "e", weight: 0, zone: "west" },
+]
+
+test "zones are compared byte by byte, the empty one counts, and one of no weight doesn't" {
+  expect fleet_of(Ring(odd_zones, clients: 2, minimum: 1)).map(describe)
+    == ["a 1, b 1, c 2, of 4", "a 1, b 1, d 2, of 4"]
+}
+
+test "a server that's met on both sides of the circle's end counts once" {
+  ring = Ring(lettered([(1, "x"), (1, "y"), (1, "y"), (1, "y"), (1, "y")]), clients: 4, minimum: 3)
+  expect ring.width == 2
+  expect describe(ring.subset(3)) == "a 2, b 4, e 4, of 10"
+}
+
+test "the minimum counts the servers of all zones together" {
+  servers = lettered([(9, "x"), (1, "x"), (1, "y"), (1, "y"), (1, "y"), (1, "y"), (1, "y")])
+  ring = Ring(servers, clients: 10, minimum: 5)
+  expect ring.width == 7
+  expect describe(ring.subset(0)) == "a 70, c 10, d 10, e 10, f 5, of 105"
+  expect describe(ring.subset(9)) == "a 60, b 10, c 10, d 10, e 10, g 5, of 105"
+}
+
+test "a server that changes zone keeps its connection" {
+  before = Ring(the_four, clients: 5, minimum: 2).subset(3)
+  var moved = copy the_four
+  moved[1].zone = "west"
+  after = Ring(moved, clients: 5, minimum: 2).subset(3)
+  expect describe(after) == "ash 2, cedar 1, elm 2, of 5"
+  expect after.changes_from(before.servers()) == Changes { open: [], close: [] }
+}
+
+test "a name can't be listed in two zones" {
+  servers = the_four + [Server { name: "cedar", weight: each(0, 1), zone: "west" }]
+  expect Ring(servers, clients: 5, minimum: 2) fails :duplicate_server("cedar")
+}
+
+test "the limit on weight is for all zones together, and nothing overflows below it" {
+  most = Int.max_value()
+  expect Ring(lettered([(3, "x"), (4, "y")]), most / 7 + 1, minimum: 1) fails :too_large
+
+  ring = Ring(lettered([(1, "x"), (1, "y"), (2, "x"), (3, "y")]), most / 7, minimum: 4)
+  subset = ring.subset(each(0, most / 14, most / 7 - 1))
+  expect subset.servers() == ["a", "b", "c", "d"]
+  expect subset.parts_of("a") + subset.parts_of("c") == subset.total_parts / 7 * 3
+}
+
+const three_zones: List<Text> = ["east", "north", "west"]
+
+fn three_hundred() -> List<Server> {
+  three_zones.flat_map(zone => List.filled_by(100, i => Server {
+    name: "{zone}-{i}",
+    weight: 100,
+    zone,
+  }))
+}
+
+test "each of 1,000 clients sends a third to each of three zones" {
+  ring = Ring(three_hundred(), clients: 1000, minimum: 10)
+  expect ring.width == 31
+  for subset in fleet_of(ring) {
+    expect subset.shares.size == 12
+    for zone in three_zones {
+      shares = subset.shares.filter(share => share.server.starts_with(zone))
+      expect shares.size == 4 and shares.sum(share => share.parts) * 3 == subset.total_parts
+    }
+  }
+}
+
+type Zone = x | y | z
+type Weight = Int where 0 <= it <= 12
+type Drawn = List<(Weight, Zone)> where it.size <= 10 and it.any(entry => entry.0 > 0)
+type Clients = Int where 1 <= it <= 16
+type Minimum = Int where 0 <= it <= 11
+
+fn servers_of(drawn: Drawn) -> List<Server> {
+  lettered(drawn.map(((weight, zone)) => (Int(weight), "{zone.name}")))
+}
+
+// The ring is given the servers in another order than the model.
+fn expect_as_model(servers: [Server], clients: Int, minimum: Int, seed: Int) {
+  var shuffled = copy servers, rng = random.new(seed)
+  rng.shuffle(edit shuffled)
+  ring = Ring(shuffled, clients, minimum)
+
+  weights = servers.map(server => server.weight)
+  zones = servers.map(server => server.zone)
+  expect ring.width == model.narrowest_width(weights, zones, clients, minimum)
+  for position, subset in fleet_of(ring) {
+    cells = model.cells_in_arc(weights, zones, clients, ring.width, position)
+    expected = List.filled_by(cells.size, i => Share { server: servers[i].name, parts: cells[i] })
+    expect subset.shares == expected.filter(share => share.parts > 0)
+    expect subset.total_parts == ring.width * weights.sum()
+  }
+}
+
+test "zones agree with the model" (drawn: Drawn, clients: Clients, minimum: Minimum, seed: Int) {
+  expect_as_model(servers_of(drawn), clients, minimum, seed)
+}
+
+// Here many stretches start or end in the same slot, and many arcs meet a server twice.
+test "every small fleet in two zones agrees with the model" {
+  for a in 0..4 {
+    for b in 1..4 {
+      for c in 0..4 {
+        servers = lettered([(a, "x"), (b, "y"), (1, "x"), (c, "y"), (1, "y")])
+        for clients in 1..8 {
+          for minimum in 0..7 { expect_as_model(servers, clients, minimum, seed: clients) }
+        }
+      }
+    }
+  }
+}
