@@ -165,6 +165,7 @@ pub fn every_call(
   subset = Ring(servers, clients, minimum).subset(position)
   _ = subset.servers()
   _ = subset.parts_of(name)
+  _ = subset.zone_of(name)
   _ = subset.pick(random)
   if 0 <= part < subset.total_parts { _ = subset.server_at(part) }
   _ = subset.changes_from(connected)

@@ -54,11 +54,13 @@ pub type Ring {
   pub readonly width: Int,
   // Where each of the servers lies.
   stretches: List<Stretch>,
+  is_one_zone: Bool,
 }
   claim is_in_name_order(@servers) and every server in @servers { server.weight > 0 }
   claim @clients >= 1 and @total_weight >= 1 and @total_weight * @clients <= Int.max_value()
   claim @total_weight == @servers.sum(server => server.weight)
   claim are_stretches_of(@stretches, @servers, @clients)
+  claim @is_one_zone == are_in_one_zone(@servers)
   claim 0 <= @minimum <= @servers.size and is_narrowest(@stretches, @clients, @width, @minimum)
 
 // Lays out the servers, which may be given in any order, and chooses the narrowest arc with which
@@ -108,7 +110,7 @@ pub fn Ring.new(servers: [Server], clients: Int, minimum: Int) -> Ring fails Pro
     narrowest_on_circles(stretches, clients, reach)
   }
 
-  Ring { servers: active, total_weight, clients, minimum: reach, width, stretches }
+  Ring { servers: active, total_weight, clients, minimum: reach, width, stretches, is_one_zone }
 }
 
 // Returns the servers of the client at `position`, which counts from 0.
@@ -127,7 +129,9 @@ pub fn Ring.subset(self, position: Int) -> Subset fails Problem {
 
   claim if succeeds {
     every share in result.shares {
-      any server in @servers { server.name == share.server }
+      any server in @servers {
+        server.name == share.server and result.has_in_zone(server.name, server.zone)
+      }
     }
   }
 
@@ -137,7 +141,7 @@ pub fn Ring.subset(self, position: Int) -> Subset fails Problem {
   end = position + min(@width, @clients - position)
   wrapped_end = @width - (end - position)
 
-  var shares = List<Share>()
+  var shares = List<Share>(), zones = List<Text>()
   for i, stretch in @stretches {
     invariant are_distinct_shares(shares)
     invariant shares.size == servers_reached(@stretches[..i], @clients, position, @width)
@@ -152,10 +156,11 @@ pub fn Ring.subset(self, position: Int) -> Subset fails Problem {
     if stretch.meets(position, end) or stretch.meets(0, wrapped_end) {
       parts = stretch.overlap(position, end) + stretch.overlap(0, wrapped_end)
       shares.push(Share { server: @servers[i].name, parts })
+      if zones.is_empty() or not @is_one_zone { zones.push(@servers[i].zone) }
     }
   }
 
-  subset_of(shares)
+  subset_of(shares, zones)
 }
 
 // Checks the list, and returns the servers that take traffic, in the order that all clients share.

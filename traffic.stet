@@ -12,16 +12,20 @@ pub type Subset {
   pub readonly total_parts: Int,
   // The running totals of the parts, for a binary search.
   ends: List<Int>,
+  // The zone of each share, or just one for all of them, which saves a ring of one zone the copies.
+  zones: List<Text>,
 }
   // The fractions add up to exactly one.
   claim @total_parts >= 1 and @shares.sum(share => share.parts) == @total_parts
   claim are_distinct_shares(@shares)
   claim are_running_totals(@ends, @shares)
+  claim @zones.size == 1 or @zones.size == @shares.size
 
-fn subset_of(take shares: List<Share>) -> Subset {
+fn subset_of(take shares: List<Share>, take zones: List<Text>) -> Subset {
   proved require are_distinct_shares(shares)
   proved require 1 <= shares.sum(share => share.parts) <= Int.max_value()
-  claim result.shares == old shares
+  proved require zones.size == 1 or zones.size == shares.size
+  claim result.shares == old shares and result.zones == old zones
 
   var total_parts = 0, ends = List<Int>()
   ends.reserve(shares.size)
@@ -30,7 +34,7 @@ fn subset_of(take shares: List<Share>) -> Subset {
     ends.push(total_parts)
   }
 
-  Subset { shares, total_parts, ends }
+  Subset { shares, total_parts, ends, zones }
 }
 
 // Returns the servers' names, in order.
@@ -48,6 +52,23 @@ pub fn Subset.parts_of(self, server: Str) -> Int {
   claim result == parts_in(@shares, server)
 
   @shares.first_where(share => share.server == server)?.parts else 0
+}
+
+// Returns a server's zone, or none if it isn't one of this client's.
+pub fn Subset.zone_of(self, server: Str) -> Str? {
+  claim terminates
+  claim (result is not none) == @includes(server)
+  claim if result is some(zone) { @has_in_zone(server, zone) }
+
+  at = @shares.partition_point(share => share.server < server)
+  if at == @shares.size or @shares[at].server != server { return none }
+  @zone_at(at)
+}
+
+fn Subset.zone_at(self, i: Int) -> Str {
+  proved require 0 <= i < @shares.size
+
+  @zones[if @zones.size == 1 { 0 } else { i }]
 }
 
 // Picks the server for a request, given a number that's drawn evenly from any large range. If all
@@ -153,6 +174,10 @@ pub spec fn Subset.is_holder(self, server: Str, part: Int) -> Bool {
 
 pub spec fn Subset.includes(self, server: Str) -> Bool {
   any share in @shares { share.server == server }
+}
+
+pub spec fn Subset.has_in_zone(self, server: Str, zone: Str) -> Bool {
+  any i, share in @shares { share.server == server and @zone_at(i) == zone }
 }
 
 pub spec fn has_no_repeats(names: [Text]) -> Bool {

@@ -42,6 +42,7 @@ test "servers that are all in one zone get the same shares as with no zones" {
   zone = each("east", "")
   ring = Ring(the_four.map(server => Server { ..server, zone }), clients: 5, minimum: 2)
   expect describe(ring.subset(2)) == "birch 5, cedar 5, elm 5, of 15"
+  expect ring.subset(2).zone_of(each("birch", "cedar", "elm")) == zone
 }
 
 test "an arc can pass the end of both circles" {
@@ -49,6 +50,12 @@ test "an arc can pass the end of both circles" {
   expect ring.width == 3
   expect describe(ring.subset(0)) == "ash 9, birch 5, elm 1, of 15"
   expect describe(ring.subset(3)) == "ash 4, birch 2, cedar 5, elm 4, of 15"
+}
+
+test "a client finds the zone of each of its servers, and of no others" {
+  ring = Ring(the_four, clients: 5, minimum: 3)
+  expect ring.subset(3).zone_of("cedar") == "east" and ring.subset(3).zone_of("elm") == "west"
+  expect ring.subset(0).zone_of(each("", "cedar", "fir")) is none
 }
 
 const odd_zones: List<Server> = [
@@ -148,6 +155,9 @@ fn expect_as_model(servers: [Server], clients: Int, minimum: Int, seed: Int) {
     expected = List.filled_by(cells.size, i => Share { server: servers[i].name, parts: cells[i] })
     expect subset.shares == expected.filter(share => share.parts > 0)
     expect subset.total_parts == ring.width * weights.sum()
+    for i, server in servers {
+      expect subset.zone_of(server.name) == if cells[i] > 0 { server.zone[..] } else { none }
+    }
   }
 }
 
