@@ -159,6 +159,7 @@ pub fn every_call(
   random: u64,
   part: Int,
   connected: [Text],
+  down: [Text],
 ) {
   claim never panics
 
@@ -169,4 +170,5 @@ pub fn every_call(
   _ = subset.pick(random)
   if 0 <= part < subset.total_parts { _ = subset.server_at(part) }
   _ = subset.changes_from(connected)
+  _ = subset.without(down)
 }

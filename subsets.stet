@@ -25,6 +25,7 @@ pub type Problem =
   | no_servers
   | too_large
   | position_out_of_range(Int)
+  | every_zone_down
 
 Problem is Shown {
   fn text(self) -> Text {
@@ -36,6 +37,7 @@ Problem is Shown {
       :no_servers => "no server has a positive weight"
       :too_large => "the total weight times the number of clients has to be less than 2^63"
       :position_out_of_range(n) => "position {n} isn't from 0 to one less than the client count"
+      :every_zone_down => "every zone is down"
     }
   }
 }

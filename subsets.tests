@@ -147,6 +147,7 @@ test text_of {
   :no_servers                => "no server has a positive weight"
   :too_large                 => "the total weight times the number of clients has to be less than 2^63"
   :position_out_of_range(-1) => "position -1 isn't from 0 to one less than the client count"
+  :every_zone_down           => "every zone is down"
 }
 
 fn width_for(weights: [Int], clients: Int, minimum: Int) -> Int {

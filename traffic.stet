@@ -8,7 +8,8 @@ pub data Share { server: Text, parts: Int }
 pub type Subset {
   // In order of name. Each has at least one part.
   pub readonly shares: List<Share>,
-  // The denominator of the fractions, which is the same for all of a ring's clients.
+  // The denominator of the fractions, which is the same for all of a ring's clients that leave out
+  // the same zones.
   pub readonly total_parts: Int,
   // The running totals of the parts, for a binary search.
   ends: List<Int>,
@@ -69,6 +70,25 @@ fn Subset.zone_at(self, i: Int) -> Str {
   proved require 0 <= i < @shares.size
 
   @zones[if @zones.size == 1 { 0 } else { i }]
+}
+
+// Returns this subset without the zones that are down, given in any order. The other servers keep
+// their parts, so it needs no new connection. Keep the original, for when a zone returns.
+pub fn Subset.without(self, down: [Text]) -> Subset fails Problem {
+  claim terminates
+
+  down_zones = Set.of(down)
+  var shares = List<Share>(), zones = List<Text>()
+  for i, share in @shares {
+    zone = @zone_at(i)
+    if not down_zones.has(zone) {
+      shares.push(share)
+      zones.push(zone)
+    }
+  }
+
+  if shares.is_empty() { fail :every_zone_down }
+  subset_of(shares, zones)
 }
 
 // Picks the server for a request, given a number that's drawn evenly from any large range. If all
