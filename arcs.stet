@@ -17,10 +17,23 @@ fn lay_on_circles(servers: [Server], clients: Int) -> List<Stretch> {
   claim are_stretches_of(result, servers, clients)
 
   var weights = Map<Text, Int>()
-  for server in servers { weights.get_or_insert(server.zone, 0) += server.weight }
+  for i, server in servers {
+    invariant every zone: Text { (weights.get(zone) else 0) == weight_in(servers[..i], zone) }
+
+    proof weight_in_grows(servers, server.zone, i)
+    weights.get_or_insert(server.zone, 0) += server.weight
+  }
 
   var stretches = List<Stretch>(), laid = Map<Text, Int>()
-  for server in servers {
+  for i, server in servers {
+    invariant every zone: Text {
+      (laid.get(zone) else 0) == weight_in(servers[..i], zone) * clients
+    }
+
+    invariant stretches.size == i
+      and every j in 0..i { is_stretch_of(stretches[j], servers, j, clients) }
+
+    proof weight_in_grows(servers, server.zone, i)
     from = laid.get(server.zone) else 0
     to = from + server.weight * clients
     stretches.push(Stretch { from, to, slot: weights[server.zone] })
@@ -34,13 +47,19 @@ fn lay_on_circles(servers: [Server], clients: Int) -> List<Stretch> {
 fn lay_on_one_circle(servers: [Server], clients: Int, total_weight: Int) -> List<Stretch> {
   proved require clients >= 1 and total_weight * clients <= Int.max_value()
   proved require every server in servers { server.weight > 0 }
-  proved require are_in_one_zone(servers)
+  proved require servers.size >= 1 and are_in_one_zone(servers)
   proved require total_weight == servers.sum(server => server.weight)
   claim are_stretches_of(result, servers, clients)
 
   var stretches = List<Stretch>(), from = 0
   stretches.reserve(servers.size)
-  for server in servers {
+  for i, server in servers {
+    invariant from == weight_in(servers[..i], servers[0].zone) * clients
+    invariant stretches.size == i
+      and every j in 0..i { is_stretch_of(stretches[j], servers, j, clients) }
+
+    proof weight_in_grows(servers, server.zone, i)
+    prove weight_in(servers, server.zone) == total_weight
     to = from + server.weight * clients
     stretches.push(Stretch { from, to, slot: total_weight })
     from = to
@@ -74,13 +93,24 @@ spec fn weight_in(servers: [Server], zone: Str) -> Int {
   servers.sum(server => if server.zone == zone { server.weight } else { 0 })
 }
 
-// A slot is as long as its zone's weight, and a stretch as its server's weight times `clients`.
 spec fn are_stretches_of(stretches: [Stretch], servers: [Server], clients: Int) -> Bool {
-  stretches.size == servers.size and every i, server in servers {
-    stretches[i].slot == weight_in(servers, server.zone)
-      and stretches[i].from == weight_in(servers[..i], server.zone) * clients
-      and stretches[i].to == stretches[i].from + server.weight * clients
-  }
+  stretches.size == servers.size
+    and every i, stretch in stretches { is_stretch_of(stretch, servers, i, clients) }
+}
+
+// A slot is as long as its zone's weight, and a stretch as its server's weight times `clients`.
+spec fn is_stretch_of(stretch: Stretch, servers: [Server], i: Int, clients: Int) -> Bool {
+  require 0 <= i < servers.size
+
+  stretch.slot == weight_in(servers, servers[i].zone)
+    and stretch.from == weight_in(servers[..i], servers[i].zone) * clients
+    and stretch.to == stretch.from + servers[i].weight * clients
+}
+
+// No stretch passes the end of its circle, and some stretch gets there.
+spec fn fill_circles(stretches: [Stretch], clients: Int) -> Bool {
+  (every stretch in stretches { stretch.to <= stretch.slot * clients })
+    and any stretch in stretches { stretch.to == stretch.slot * clients }
 }
 
 // How much of a stretch is in the arc of `width` slots that starts at `position`.

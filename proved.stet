@@ -121,29 +121,30 @@ pub fn one_client(servers: [Server], clients: Int, minimum: Int, position: Int) 
 
 // The harm that subsets are there to prevent: a client that holds far more connections than it has
 // to. This says nothing about arcs. With equal weights, it comes to the minimum plus the number of
-// servers for each client, rounded up.
+// servers for each client, rounded up, plus two for each zone after the first.
 pub fn connections(
   servers: [Server],
   clients: Int,
   minimum: Int,
   position: Int,
+  zones: [Text],
   lightest: Int,
   heaviest: Int,
 ) -> Int {
   proved require lightest >= 1 and minimum >= 1
   proved require every server in servers {
-    server.weight == 0 or lightest <= server.weight <= heaviest
+    server.weight == 0 or (lightest <= server.weight <= heaviest and zones.has(server.zone))
   }
 
   claim succeeds == (is_acceptable(servers, clients, minimum) and 0 <= position < clients)
   claim if succeeds {
-    (result - 2) * lightest * clients
+    (result - 2 * zones.size) * lightest * clients
       < servers.sum(server => server.weight) + (minimum - 1) * heaviest * clients
   }
 
   ring = Ring(servers, clients, minimum)
   subset = ring.subset(position)
-  proof ring.reaches_few(position, lightest, heaviest)
+  proof ring.reaches_few(position, zones, lightest, heaviest)
   prove max(ring.minimum - 1, 0) * heaviest * clients <= (minimum - 1) * heaviest * clients
   subset.servers().size
 }

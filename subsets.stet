@@ -8,7 +8,8 @@
 pub module
 
 part arcs, layout, traffic, width
-part proofs/agreement, proofs/balance, proofs/blame, proofs/few, proofs/layout, proofs/picks
+part proofs/agreement, proofs/balance, proofs/blame, proofs/circles, proofs/few
+part proofs/layout, proofs/picks, proofs/reach
 
 // A client that crashed on an odd server list would take the whole fleet with it.
 must not panic
@@ -62,6 +63,9 @@ pub type Ring {
   claim @clients >= 1 and @total_weight >= 1 and @total_weight * @clients <= Int.max_value()
   claim @total_weight == @servers.sum(server => server.weight)
   claim are_stretches_of(@stretches, @servers, @clients)
+  claim every stretch in @stretches {
+    stretch.to <= stretch.slot * @clients and stretch.slot <= @total_weight
+  }
   claim @is_one_zone == are_in_one_zone(@servers)
   claim 0 <= @minimum <= @servers.size and is_narrowest(@stretches, @clients, @width, @minimum)
 
@@ -103,10 +107,12 @@ pub fn Ring.new(servers: [Server], clients: Int, minimum: Int) -> Ring fails Pro
     lay_on_circles(active, clients)
   }
 
+  proof circles_are_filled(stretches, active, clients)
   reach = min(minimum, active.size)
   width = if reach == 0 {
     1
   } else if is_one_zone {
+    proof one_circle_is_in_order(stretches, active, clients)
     narrowest_on_one_circle(stretches, clients, reach)
   } else {
     narrowest_on_circles(stretches, clients, reach)
@@ -146,22 +152,33 @@ pub fn Ring.subset(self, position: Int) -> Subset fails Problem {
   var shares = List<Share>(), zones = List<Text>()
   for i, stretch in @stretches {
     invariant are_distinct_shares(shares)
+    invariant shares.sum(share => share.parts)
+      == @stretches[..i].sum(each => arc_length(each, @clients, position, @width))
+    invariant zones.size == if @is_one_zone { min(shares.size, 1) } else { shares.size }
     invariant shares.size == servers_reached(@stretches[..i], @clients, position, @width)
-    invariant every share in shares {
-      any j in 0..i { @servers[j].name == share.server }
+    invariant every k, share in shares {
+      any j in 0..i {
+        @servers[j].name == share.server
+          and @servers[j].zone == zones[if @is_one_zone { 0 } else { k }]
+      }
     }
 
     invariant every j in 0..i {
       parts_in(shares, @servers[j].name) == @length_in_arc(j, position)
     }
 
+    proof pieces_make_arc(stretch, @clients, position, @width)
+    prove stretch.slot * @clients <= Int.max_value()
+    prove every share in shares { share.server < @servers[i].name }
     if stretch.meets(position, end) or stretch.meets(0, wrapped_end) {
       parts = stretch.overlap(position, end) + stretch.overlap(0, wrapped_end)
+      prove parts == @length_in_arc(i, position) and parts > 0
       shares.push(Share { server: @servers[i].name, parts })
       if zones.is_empty() or not @is_one_zone { zones.push(@servers[i].zone) }
     }
   }
 
+  proof @arc_is_covered(position, @width)
   subset_of(shares, zones)
 }
 

@@ -80,6 +80,8 @@ pub fn Subset.without(self, down: [Text]) -> Subset fails Problem {
   down_zones = Set.of(down)
   var shares = List<Share>(), zones = List<Text>()
   for i, share in @shares {
+    invariant shares.sum(each => each.parts) <= @shares[..i].sum(each => each.parts)
+
     zone = @zone_at(i)
     if not down_zones.has(zone) {
       shares.push(share)

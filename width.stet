@@ -6,13 +6,21 @@ part of subsets
 
 // On one circle, a client that starts past the first i servers needs the `reach` after those.
 fn narrowest_on_one_circle(stretches: [Stretch], clients: Int, reach: Int) -> Int {
-  proved require 1 <= reach <= stretches.size
+  proved require 1 <= reach <= stretches.size and fill_circles(stretches, clients)
+  proved require start_in_order(stretches) and end_in_order(stretches)
   claim is_narrowest(stretches, clients, result, reach)
 
   var width = 1, position = 0
   for i, stretch in stretches {
+    invariant position == if i == 0 { 0 } else { stretches[i - 1].end_slot() }
+    invariant is_narrowest_so_far(stretches, clients, position, width, reach)
+
     end = stretch.end_slot()
+    proof slots_are_inside(stretch, clients)
     if position < end {
+      proof count_of_run(stretches, position, i, i + reach - 1)
+      proof count_of_run(stretches, position, i, i + reach)
+      proof first_client_decides(stretches, clients, position, end, i + reach - 1, width, reach)
       width = max(width, width_needed(stretches, clients, position, i + reach - 1))
       position = end
     }
@@ -25,7 +33,7 @@ fn narrowest_on_one_circle(stretches: [Stretch], clients: Int, reach: Int) -> In
 // pass them in order of their ends. So this keeps count of how many the arc has. A stretch that the
 // client has passed only counts on the second lap, and any other only on the first.
 fn narrowest_on_circles(unsorted: [Stretch], clients: Int, reach: Int) -> Int {
-  proved require 1 <= reach <= unsorted.size
+  proved require 1 <= reach <= unsorted.size and fill_circles(unsorted, clients)
   claim is_narrowest(unsorted, clients, result, reach)
 
   stretches = unsorted.sorted_by(stretch => stretch.first_slot())
@@ -34,22 +42,67 @@ fn narrowest_on_circles(unsorted: [Stretch], clients: Int, reach: Int) -> Int {
 
   // The arc has got onto the first `met` stretches of the two laps, and `reached` of those count.
   var width = 1, position = 0, met = 0, reached = 0, is_passed = List.filled(count, false)
-  for i in by_end {
+  prove fill_circles(stretches, clients) and start_in_order(stretches)
+  prove every stretch in stretches { 0 < stretch.end_slot() <= clients } by {
+    slots_are_inside(stretch, clients)
+  }
+
+  for done, i in by_end {
+    invariant position == if done == 0 { 0 } else { stretches[by_end[done - 1]].end_slot() }
+    invariant is_passed.size == count and every k, j in by_end { is_passed[j] == (k < done) }
+    invariant 0 <= met <= 2 * count and reached == flagged(is_passed, met)
+    invariant flagged(is_passed, met - 1) < reach
+    invariant is_narrowest_so_far(stretches, clients, position, width, reach)
+
     end = stretches[i].end_slot()
     if position < end {
+      prove every j in by_end {
+        is_passed[j] == (stretches[j].end_slot() <= position)
+          and (is_passed[j] or end <= stretches[j].end_slot())
+      }
+
+      prove every j, stretch in stretches {
+        is_passed[j] == (stretch.end_slot() <= position)
+          and (is_passed[j] or end <= stretch.end_slot())
+      }
+
+      prove every upto in -1..=2 * count {
+        flagged(is_passed, upto) == counted(stretches, position, upto)
+      }
+
+      prove counted(stretches, position, 2 * count) == count
       while reached < reach {
+        invariant 0 <= met <= 2 * count and reached == counted(stretches, position, met)
+        invariant counted(stretches, position, met - 1) < reach
+        decreases 2 * count - met
+
+        proof one_more_met(stretches, position, met)
         if (if met < count { not is_passed[met] } else { is_passed[met - count] }) { reached += 1 }
         met += 1
       }
 
+      prove counted(stretches, position, 0) == 0
+      proof first_client_decides(stretches, clients, position, end, met - 1, width, reach)
       width = max(width, width_needed(stretches, clients, position, met - 1))
       position = end
     }
 
+    proof one_more_passed(is_passed, i, met)
+    proof one_more_passed(is_passed, i, met - 1)
     is_passed[i] = true
     if i < met <= i + count { reached -= 1 }
   }
 
+  prove every stretch in stretches {
+    if stretch.to == stretch.slot * clients { stretch.end_slot() == clients }
+  } by {
+    slots_are_inside(stretch, clients)
+  }
+
+  prove every j in by_end { stretches[j].end_slot() <= position }
+  prove every j in 0..count { stretches[j].end_slot() <= position }
+  prove position == clients
+  proof any_order_is_as_narrow(stretches, unsorted, clients, width, reach)
   width
 }
 
@@ -57,6 +110,8 @@ fn narrowest_on_circles(unsorted: [Stretch], clients: Int, reach: Int) -> Int {
 // of the list, `last` goes around again.
 fn width_needed(stretches: [Stretch], clients: Int, position: Int, last: Int) -> Int {
   proved require 0 <= position < clients and 0 <= last < 2 * stretches.size
+  proved require start_of(stretches, clients, last) < position + clients
+  claim result == start_of(stretches, clients, last) - position + 1
 
   if last < stretches.size {
     stretches[last].first_slot() - position + 1
@@ -72,4 +127,16 @@ spec fn is_narrowest(stretches: [Stretch], clients: Int, width: Int, reach: Int)
   1 <= width <= clients
     and all_reach(stretches, clients, width, reach)
     and every narrower in 1..width { not all_reach(stretches, clients, narrower, reach) }
+}
+
+spec fn start_in_order(stretches: [Stretch]) -> Bool {
+  every i, stretch in stretches {
+    every j in 0..i { stretches[j].first_slot() <= stretch.first_slot() }
+  }
+}
+
+spec fn end_in_order(stretches: [Stretch]) -> Bool {
+  every i, stretch in stretches {
+    every j in 0..i { stretches[j].end_slot() <= stretch.end_slot() }
+  }
 }

@@ -14,4 +14,57 @@ pub proof fn Ring.follows_layout(self, servers: [Server], position: Int) {
       servers_in_arc(servers, @clients, narrower, other) < @minimum
     }
   }
+
+  @same_arc(servers, @width, position)
+  prove every narrower in 1..@width {
+    any other in 0..@clients {
+      servers_in_arc(servers, @clients, narrower, other) < @minimum
+    }
+  } by {
+    prove every other in 0..@clients {
+      servers_reached(@stretches, @clients, other, narrower)
+        == servers_in_arc(servers, @clients, narrower, other)
+    } by {
+      @same_arc(servers, narrower, other)
+    }
+  }
+}
+
+proof fn Ring.same_arc(self, servers: [Server], width: Int, position: Int) {
+  require @is_made_from(servers), width >= 0
+  claim every i, server in @servers {
+    arc_length(@stretches[i], @clients, position, width)
+      == parts_in_arc(servers, @clients, width, position, server)
+  }
+
+  claim servers_reached(@stretches, @clients, position, width)
+    == servers_in_arc(servers, @clients, width, position)
+
+  prove every i, server in @servers {
+    arc_length(@stretches[i], @clients, position, width)
+      == parts_in_arc(servers, @clients, width, position, server)
+  } by {
+    @stretch_follows_layout(servers, i)
+  }
+
+  prove servers_reached(@stretches, @clients, position, width)
+    == @servers.count(server => parts_in_arc(servers, @clients, width, position, server) > 0)
+
+  // The list also has servers of weight 0, but no arc reaches those.
+  prove every server in servers {
+    server.weight > 0 or parts_in_arc(servers, @clients, width, position, server) == 0
+  }
+}
+
+proof fn Ring.stretch_follows_layout(self, servers: [Server], i: Int) {
+  require @is_made_from(servers), 0 <= i < @servers.size
+  claim @stretches[i].from == weight_before(servers, @servers[i]) * @clients
+  claim @stretches[i].slot == zone_weight(servers, @servers[i].zone)
+
+  // On the ring, the servers with earlier names are just the first i.
+  server = @servers[i]
+  prove weight_before(@servers[i..], server) == 0
+  prove weight_before(@servers[..i], server) == weight_in(@servers[..i], server.zone)
+  prove weight_before(@servers, server) == weight_before(servers, server)
+  prove zone_weight(@servers, server.zone) == zone_weight(servers, server.zone)
 }
