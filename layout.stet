@@ -27,6 +27,11 @@ pub spec fn zone_weight(servers: [Server], zone: Str) -> Int {
   servers.sum(server => if server.zone == zone { server.weight } else { 0 })
 }
 
+// The weight of the servers that aren't in the zones that are down.
+pub spec fn weight_left(servers: [Server], down: [Text]) -> Int {
+  servers.sum(server => if down.has(server.zone) { 0 } else { server.weight })
+}
+
 pub spec fn weight_before(servers: [Server], server: Server) -> Int {
   servers.sum(each => if each.zone == server.zone and each.name < server.name {
     each.weight

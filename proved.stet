@@ -1,6 +1,9 @@
 // The promises that are about all of the clients at once. This file is only here for its proofs,
 // and the package's users can't import it.
-import ./subsets { Ring, Server, Subset, is_acceptable, parts_in, parts_in_arc, servers_in_arc }
+import ./subsets {
+  Ring, Server, Subset, is_acceptable, parts_in, parts_in_arc, servers_in_arc, weight_left,
+  zone_weight,
+}
 
 // Works out every client's subset. The claims only speak of what went in and what came out.
 pub fn fleet(servers: [Server], clients: Int, minimum: Int) -> List<Subset> {
@@ -74,6 +77,95 @@ pub fn fleet(servers: [Server], clients: Int, minimum: Int) -> List<Subset> {
   all
 }
 
+// The same fleet, once every client has left out the same zones.
+pub fn fleet_in_outage(
+  servers: [Server],
+  clients: Int,
+  minimum: Int,
+  down: [Text],
+) -> List<Subset> {
+  // No client is left with nowhere to send while any zone that has weight is up.
+  claim succeeds == (is_acceptable(servers, clients, minimum) and weight_left(servers, down) > 0)
+  claim if succeeds { result.size == clients }
+
+  // Nothing goes to a zone that's down, whatever the random number.
+  claim if succeeds {
+    every subset in result {
+      every share in subset.shares {
+        any server in servers { server.name == share.server and not down.has(server.zone) }
+      }
+    }
+  }
+
+  claim if succeeds {
+    every subset in result {
+      every random: u64 {
+        any server in servers {
+          server.name == subset.pick(random) and not down.has(server.zone)
+        }
+      }
+    }
+  }
+
+  // A remaining server's parts are to all the parts as its weight is to the weight that remains.
+  claim if succeeds {
+    every subset in result { subset.total_parts == result[0].total_parts }
+  }
+
+  claim if succeeds {
+    every server in servers {
+      result.sum(subset => parts_in(subset.shares, server.name)) * weight_left(servers, down)
+        == if down.has(server.zone) { 0 } else { server.weight * clients * result[0].total_parts }
+    }
+  }
+
+  ring = Ring(servers, clients, minimum)
+  var all = List<Subset>()
+  for position in 0..clients {
+    invariant all.size == position and (position == 0 or weight_left(servers, down) > 0)
+    invariant every subset in all {
+      subset.total_parts == ring.width * weight_left(servers, down)
+    }
+
+    invariant every subset in all {
+      every share in subset.shares {
+        any server in servers { server.name == share.server and not down.has(server.zone) }
+      }
+    }
+
+    invariant every i, server in ring.servers {
+      down.has(server.zone)
+        or all.sum(subset => parts_in(subset.shares, server.name))
+          == range_list(0, position).sum(p => ring.length_in_arc(i, p))
+    }
+
+    invariant every server in servers {
+      (server.weight > 0 and not down.has(server.zone))
+        or all.sum(subset => parts_in(subset.shares, server.name)) == 0
+    }
+
+    whole = ring.subset(position)
+    proof ring.outage_leaves(servers, whole, position, down)
+    next = whole.without(down)
+    all.push(next)
+  }
+
+  prove every i, server in ring.servers {
+    down.has(server.zone)
+      or all.sum(subset => parts_in(subset.shares, server.name))
+        == ring.width * server.weight * clients
+  } by {
+    ring.arcs_cover_evenly(i)
+  }
+
+  prove every server in servers {
+    all.sum(subset => parts_in(subset.shares, server.name))
+      == if down.has(server.zone) { 0 } else { ring.width * server.weight * clients }
+  }
+
+  all
+}
+
 // What one client does. These claims, too, only speak of what went in and what came out.
 pub fn one_client(servers: [Server], clients: Int, minimum: Int, position: Int) -> Subset {
   spec weight = servers.sum(server => server.weight)
@@ -90,6 +182,28 @@ pub fn one_client(servers: [Server], clients: Int, minimum: Int, position: Int) 
         parts_in(result.shares, server.name)
           == parts_in_arc(servers, clients, result.total_parts / weight, position, server)
       }
+  }
+
+  // It sends each zone exactly that zone's share of the weight.
+  claim if succeeds {
+    every zone: Text {
+      servers.sum(server => if server.zone == zone {
+        parts_in(result.shares, server.name)
+      } else {
+        0
+      }) * weight == zone_weight(servers, zone) * result.total_parts
+    }
+  }
+
+  // It knows each of its servers to be in the zone that the list gave.
+  claim if succeeds {
+    every server in servers {
+      if result.zone_of(server.name) is some(zone) {
+        zone == server.zone
+      } else {
+        not result.includes(server.name)
+      }
+    }
   }
 
   // With arcs of any fewer slots, some client would have too few servers.
@@ -114,6 +228,16 @@ pub fn one_client(servers: [Server], clients: Int, minimum: Int, position: Int) 
   prove every server in servers {
     parts_in(subset.shares, server.name)
       == parts_in_arc(servers, clients, ring.width, position, server)
+  }
+
+  prove every zone: Text {
+    servers.sum(server => if server.zone == zone {
+      parts_in(subset.shares, server.name)
+    } else {
+      0
+    }) == ring.width * zone_weight(servers, zone)
+  } by {
+    ring.zone_gets_its_share(servers, position, zone)
   }
 
   subset

@@ -9,7 +9,7 @@ pub module
 
 part arcs, layout, traffic, width
 part proofs/agreement, proofs/balance, proofs/blame, proofs/circles, proofs/few
-part proofs/layout, proofs/picks, proofs/reach
+part proofs/layout, proofs/outage, proofs/picks, proofs/reach
 
 // A client that crashed on an odd server list would take the whole fleet with it.
 must not panic

@@ -76,13 +76,30 @@ fn Subset.zone_at(self, i: Int) -> Str {
 // their parts, so it needs no new connection. Keep the original, for when a zone returns.
 pub fn Subset.without(self, down: [Text]) -> Subset fails Problem {
   claim terminates
+  claim succeeds == any share in @shares { not @is_down(share.server, down) }
+  claim if fails problem { problem == :every_zone_down }
+  claim if succeeds {
+    result.shares == @shares.filter(share => not @is_down(share.server, down))
+  }
+
+  claim if succeeds {
+    every name: Text {
+      every zone: Text {
+        result.has_in_zone(name, zone) == (@has_in_zone(name, zone) and not down.has(zone))
+      }
+    }
+  }
 
   down_zones = Set.of(down)
   var shares = List<Share>(), zones = List<Text>()
   for i, share in @shares {
     invariant shares.sum(each => each.parts) <= @shares[..i].sum(each => each.parts)
+    invariant shares == @shares[..i].filter(each => not @is_down(each.server, down))
+    invariant zones.size == shares.size
+    invariant every k, kept in shares { @has_in_zone(kept.server, zones[k]) }
 
     zone = @zone_at(i)
+    prove @is_down(share.server, down) == down.has(zone)
     if not down_zones.has(zone) {
       shares.push(share)
       zones.push(zone)
@@ -200,6 +217,11 @@ pub spec fn Subset.includes(self, server: Str) -> Bool {
 
 pub spec fn Subset.has_in_zone(self, server: Str, zone: Str) -> Bool {
   any i, share in @shares { share.server == server and @zone_at(i) == zone }
+}
+
+// Whether this is one of the subset's servers, and is in one of those zones.
+pub spec fn Subset.is_down(self, server: Str, down: [Text]) -> Bool {
+  any zone in down { @has_in_zone(server, zone) }
 }
 
 pub spec fn has_no_repeats(names: [Text]) -> Bool {

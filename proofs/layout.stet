@@ -68,3 +68,26 @@ proof fn Ring.stretch_follows_layout(self, servers: [Server], i: Int) {
   prove weight_before(@servers, server) == weight_before(servers, server)
   prove zone_weight(@servers, server.zone) == zone_weight(servers, server.zone)
 }
+
+// Of every arc, each zone has as many parts for each slot as it has weight.
+pub proof fn Ring.zone_gets_its_share(self, servers: [Server], position: Int, zone: Str) {
+  require @is_made_from(servers), 0 <= position < @clients
+  claim servers.sum(server => if server.zone == zone {
+    parts_in_arc(servers, @clients, @width, position, server)
+  } else {
+    0
+  }) == @width * zone_weight(servers, zone)
+
+  @same_arc(servers, @width, position)
+  @zone_is_covered(zone, position, @width)
+  prove zone_weight(servers, zone) == weight_in(@servers, zone)
+  prove @servers.sum(server => if server.zone == zone {
+    parts_in_arc(servers, @clients, @width, position, server)
+  } else {
+    0
+  }) == @length_in_zone(zone, position, @width, @servers.size)
+
+  prove every server in servers {
+    server.weight > 0 or parts_in_arc(servers, @clients, @width, position, server) == 0
+  }
+}
