@@ -3,6 +3,8 @@ Tells each client which few servers to use and in what proportions, so that the 
 
 The servers lie around a circle, each on a stretch as long as its weight. The circle is also cut into one equal slot for each client. A client takes an arc of a few slots, starting at its own, and divides its traffic by how much of each server the arc covers. All arcs are equally wide, so every point is covered equally often.
 
+Servers that fail together can be given a zone. Each zone then has its own circle, and a client takes the same slots on all of them. So it sends each zone exactly that zone's share of the weight, and still has somewhere to send when one fails.
+
 ## Using it
 Add the package with `stet add PATH/TO/THIS/FOLDER acme/subsets`, using any scope in place of `acme`.
 
@@ -42,22 +44,68 @@ sending to cedar
 open ["fir"], close ["birch", "cedar"]
 ```
 
+### Zones and outages
+A zone is any text. A server that isn't given one is in the zone `""`, which is a zone like any other.
+
+```stet
+import acme/subsets { Ring, Server }
+
+fn main() {
+  servers = [
+    Server { name: "ash", weight: 2, zone: "east" },
+    Server { name: "birch", zone: "west" },
+    Server { name: "cedar", zone: "east" },
+    Server { name: "elm", zone: "west" },
+  ]
+
+  mine = Ring(servers, clients: 5, minimum: 3).subset(3)
+  for share in mine.shares {
+    zone = mine.zone_of(share.server) else continue
+    Console.print("{share.server} in {zone} gets {share.parts}/{mine.total_parts}")
+  }
+
+  // West goes down. Keep `mine`, for when it returns.
+  rest = mine.without(["west"])
+  for share in rest.shares {
+    Console.print("now {share.server} gets {share.parts}/{rest.total_parts}")
+  }
+
+  changes = rest.changes_from(mine.servers())
+  Console.print("open {changes.open}, close {changes.close}")
+}
+```
+```
+ash in east gets 4/15
+birch in west gets 2/15
+cedar in east gets 5/15
+elm in west gets 4/15
+now ash gets 4/9
+now cedar gets 5/9
+open [], close ["birch", "elm"]
+```
+
+**Every client connects to every zone, so zones should be few, and none tiny.** A server that's alone in its zone holds a connection from every client, however light it is. Only a zone whose weights are all 0 is ignored.
+
+### The calls
 | Call | What it does |
 |-|-|
-| `Ring(servers, clients, minimum)` | Lays out the servers, given in any order, and chooses the narrowest arc that gives every client its minimum. |
+| `Ring(servers, clients, minimum)` | Lays out the servers, given in any order, and chooses the narrowest arc that gives every client its minimum, counted over all zones together. |
 | `ring.subset(position)` | Returns the subset of one client. Positions count from 0. |
 | `subset.shares`, `subset.total_parts` | Each server's fraction is exactly `parts / total_parts`. It isn't reduced, so all of a ring's clients have the same denominator. |
 | `subset.servers()`, `subset.parts_of(name)` | Return the names, and one server's parts, which are 0 if it isn't in the subset. |
+| `subset.zone_of(name)` | Returns a server's zone, or none if it isn't in the subset. |
+| `subset.without(zones)` | Returns the subset without the zones that are down. The other servers keep their parts, and `total_parts` is the sum of those. The result has all of a subset's calls. |
 | `subset.pick(random)` | Picks a server from a `u64` that's drawn evenly from any large range, such as 32 or 64 random bits. The range needs far more numbers than the subset has servers. |
 | `subset.server_at(part)` | Picks with no rounding at all, from a number that you draw below `total_parts`. |
 | `subset.changes_from(connected)` | Lists the connections to open and to close, given the names that you're connected to. |
 
-`Ring` fails with a `Problem` if there are no clients, the minimum or a weight is negative, a name is listed twice, no weight is positive, or the total weight times the number of clients reaches 2^63. `subset` fails if the position isn't below the number of clients, or is negative.
+`Ring` fails with a `Problem` if there are no clients, the minimum or a weight is negative, a name is listed twice, no weight is positive, or the total weight times the number of clients reaches 2^63. `subset` fails if the position isn't below the number of clients, or is negative. `without` fails with "every zone is down" if nothing would remain.
 
-A ring costs one sort of the servers and a subset one pass over them, however many clients there are. A pick is a binary search of the subset.
+A ring costs one sort of the servers, or three if they're in several zones, and a subset one pass over them, however many clients there are. `without` is one pass over the subset, and a pick or `zone_of` a binary search of it.
 
 ## What the balance depends on
-- All clients have to use the same servers, weights, client count and minimum, with one client at each position. While news of a resize is spreading, the load is only approximate.
+- All clients have to use the same servers, weights, zones, client count and minimum, with one client at each position. While news of a resize is spreading, the load is only approximate.
+- In an outage, the load is exact once all clients leave out the same zones. The minimum is promised of the original subset, and not of what's left, which may be one server.
 - The minimum isn't a maximum. An arc has to be wide enough to get past the heaviest servers, and an arc of that width elsewhere covers many light ones. With 1,000 clients, a minimum of 10 and 1,000 servers of weight 1, each client gets 10 servers. Give one of those a weight of 100, and most clients get about 110.
 - A server counts toward the minimum however small its share is. With 5,000 clients, 4 equal servers and a minimum of 2, the first client sends 99.9% of its traffic to one server.
 - A resize moves every arc, and can replace most connections. With 1,000 equal servers and a minimum of 10, going from 1,000 clients to 1,100 closes about 95% of them.
@@ -66,9 +114,12 @@ A ring costs one sort of the servers and a subset one pass over them, however ma
 For every input:
 - A client's fractions are positive, and add up to exactly one.
 - When all clients send equal traffic, each server's combined share is exactly its share of the weight. Nothing goes to a server that has weight 0 or isn't listed.
-- Every client gets at least the minimum number of different servers, or all those of positive weight if there are fewer.
-- A client's fractions are just what its arc covers, and with any narrower whole number of slots some client would miss that minimum. This is proved against layout.stet, which describes an arc from the caller's list alone.
-- With a minimum of 1 or more, a client has fewer than `2 + (total weight / clients + (minimum - 1) * heaviest) / lightest` servers, counting only positive weights. With equal weights, that's at most the minimum plus the servers per client, rounded up.
+- Every client sends each zone exactly that zone's share of the weight, and `zone_of` gives the zone that the list gave.
+- When all clients send equal traffic and leave out the same zones, each remaining server's combined share is exactly its share of the remaining weight. The zones that are left out get nothing, from fractions or from picks. `without` fails just when no weight remains.
+- `without` keeps the other servers' parts and zones, and adds no server. Leaving out zones one after another gives the same shares as leaving them out together, in any order, and with any repeated or unknown zones.
+- Before any zone is left out, every client gets at least the minimum number of different servers, or all those of positive weight if there are fewer.
+- A client's fractions are just what its arc covers on each zone's circle, and with any narrower whole number of slots some client would miss that minimum. This is proved against layout.stet, which describes an arc from the caller's list alone.
+- With a minimum of 1 or more, a client has fewer than `2 * zones + (total weight / clients + (minimum - 1) * heaviest) / lightest` servers, counting only positive weights and the zones that have one. With equal weights, that's at most the minimum plus the servers per client, rounded up, plus two for each zone after the first.
 - The order of the server list makes no difference. Two orders give the same ring, or are both refused with the same `Problem`.
 - Picks go only to the client's own servers. Of the numbers below `total_parts`, `server_at` gives each server for exactly as many as it has parts. Of all 2^64 numbers, `pick` gives each server for its fraction of them, rounded up or down.
 - `changes_from` opens just the subset's servers that aren't connected, closes just the connections that aren't in the subset, and lists none twice. `servers()` and `open` are in order of name, and `close` is in the order given.
@@ -82,6 +133,6 @@ For every input:
 
 **Where the proofs stop.** They suppose that memory doesn't run out, and say nothing of how long a call takes. They can't show that your clients agree on their input, send equal traffic or supply evenly random numbers.
 
-**Only tested.** The wording of each `Problem`, and that "in order of name" means byte by byte. That `pick` follows the fractions when its numbers come from a smaller range than all 2^64. The tests also compare arcs and shares with a model that walks the circle one cell at a time, check a fleet of 5,000 clients and 10,000 servers, and time a ring, a resize and a million picks with 500,000 servers.
+**Only tested.** The wording of each `Problem`, and that "in order of name" means byte by byte, as does comparing zones. That `pick` follows the fractions when its numbers come from a smaller range than all 2^64. The tests also compare arcs and shares with a model that walks each circle one cell at a time, check a fleet of 5,000 clients and 10,000 servers, and time a ring, a resize and a million picks with 500,000 servers, and a ring, a subset and an outage with that many in zones.
 
-The claims about a whole fleet, and about one client from its input to its subset, are in proved.stet. Those about the order of the list and the counts of picks are in proofs/agreement.stet and proofs/picks.stet. `stet prove --list-claims` lists them all.
+The claims about a whole fleet, and about one client from its input to its subset, are in proved.stet. Those about the order of the list, the counts of picks and one outage after another are in proofs/agreement.stet, proofs/picks.stet and proofs/outage.stet. `stet prove --list-claims` lists them all.
