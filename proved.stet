@@ -127,12 +127,6 @@ pub fn fleet_in_outage(
       subset.total_parts == ring.width * weight_left(servers, down)
     }
 
-    invariant every subset in all {
-      every share in subset.shares {
-        any server in servers { server.name == share.server and not down.has(server.zone) }
-      }
-    }
-
     invariant every i, server in ring.servers {
       down.has(server.zone)
         or all.sum(subset => parts_in(subset.shares, server.name))

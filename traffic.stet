@@ -93,7 +93,6 @@ pub fn Subset.without(self, down: [Text]) -> Subset fails Problem {
   down_zones = Set.of(down)
   var shares = List<Share>(), zones = List<Text>()
   for i, share in @shares {
-    invariant shares.sum(each => each.parts) <= @shares[..i].sum(each => each.parts)
     invariant shares == @shares[..i].filter(each => not @is_down(each.server, down))
     invariant zones.size == shares.size
     invariant every k, kept in shares { @has_in_zone(kept.server, zones[k]) }
@@ -177,7 +176,6 @@ fn missing_from(names: [Text], candidates: [Text]) -> List<Text> {
       missing.has(other) == (candidates[..at].has(other) and not names.has(other))
     }
 
-    invariant keep_order_of(missing, candidates)
     invariant every other: Text { seen.has(other) == (names.has(other) or missing.has(other)) }
 
     if seen.add(name) { missing.push(name) }

@@ -16,7 +16,6 @@ fn narrowest_on_one_circle(stretches: [Stretch], clients: Int, reach: Int) -> In
     invariant is_narrowest_so_far(stretches, clients, position, width, reach)
 
     end = stretch.end_slot()
-    proof slots_are_inside(stretch, clients)
     if position < end {
       proof count_of_run(stretches, position, i, i + reach - 1)
       proof count_of_run(stretches, position, i, i + reach)
@@ -43,37 +42,22 @@ fn narrowest_on_circles(unsorted: [Stretch], clients: Int, reach: Int) -> Int {
   // The arc has got onto the first `met` stretches of the two laps, and `reached` of those count.
   var width = 1, position = 0, met = 0, reached = 0, is_passed = List.filled(count, false)
   prove fill_circles(stretches, clients) and start_in_order(stretches)
-  prove every stretch in stretches { 0 < stretch.end_slot() <= clients } by {
-    slots_are_inside(stretch, clients)
-  }
+  prove every stretch in stretches { 0 < stretch.end_slot() <= clients }
 
   for done, i in by_end {
     invariant position == if done == 0 { 0 } else { stretches[by_end[done - 1]].end_slot() }
     invariant is_passed.size == count and every k, j in by_end { is_passed[j] == (k < done) }
     invariant 0 <= met <= 2 * count and reached == flagged(is_passed, met)
     invariant flagged(is_passed, met - 1) < reach
+
+    // The width so far is just enough for the clients before `position`.
     invariant is_narrowest_so_far(stretches, clients, position, width, reach)
 
     end = stretches[i].end_slot()
     if position < end {
-      prove every j in by_end {
-        is_passed[j] == (stretches[j].end_slot() <= position)
-          and (is_passed[j] or end <= stretches[j].end_slot())
-      }
-
-      prove every j, stretch in stretches {
-        is_passed[j] == (stretch.end_slot() <= position)
-          and (is_passed[j] or end <= stretch.end_slot())
-      }
-
-      prove every upto in -1..=2 * count {
-        flagged(is_passed, upto) == counted(stretches, position, upto)
-      }
-
-      prove counted(stretches, position, 2 * count) == count
+      proof flags_follow_position(stretches, by_end, is_passed, done, position)
       while reached < reach {
         invariant 0 <= met <= 2 * count and reached == counted(stretches, position, met)
-        invariant counted(stretches, position, met - 1) < reach
         decreases 2 * count - met
 
         proof one_more_met(stretches, position, met)
@@ -81,27 +65,23 @@ fn narrowest_on_circles(unsorted: [Stretch], clients: Int, reach: Int) -> Int {
         met += 1
       }
 
-      prove counted(stretches, position, 0) == 0
       proof first_client_decides(stretches, clients, position, end, met - 1, width, reach)
       width = max(width, width_needed(stretches, clients, position, met - 1))
       position = end
     }
 
     proof one_more_passed(is_passed, i, met)
-    proof one_more_passed(is_passed, i, met - 1)
     is_passed[i] = true
     if i < met <= i + count { reached -= 1 }
   }
 
+  // Some stretch ends where its circle does, so no client is left.
   prove every stretch in stretches {
     if stretch.to == stretch.slot * clients { stretch.end_slot() == clients }
-  } by {
-    slots_are_inside(stretch, clients)
   }
 
   prove every j in by_end { stretches[j].end_slot() <= position }
   prove every j in 0..count { stretches[j].end_slot() <= position }
-  prove position == clients
   proof any_order_is_as_narrow(stretches, unsorted, clients, width, reach)
   width
 }

@@ -26,6 +26,5 @@ proof fn servers_decide_ring(one: Ring, other: Ring) {
   require one.servers == other.servers, one.clients == other.clients, one.minimum == other.minimum
   claim identical(one, other)
 
-  prove every i in 0..one.stretches.size { one.stretches[i] == other.stretches[i] }
   prove one.stretches == other.stretches
 }

@@ -15,16 +15,6 @@ proof fn circles_are_filled(stretches: [Stretch], servers: [Server], clients: In
   require every server in servers { server.weight > 0 }
   claim fill_circles(stretches, clients)
   claim every stretch in stretches { stretch.slot <= servers.sum(server => server.weight) }
-
-  prove every i, stretch in stretches {
-    stretch.to <= stretch.slot * clients and stretch.slot <= servers.sum(server => server.weight)
-  } by {
-    weight_in_grows(servers, servers[i].zone, i)
-  }
-
-  last = servers.size - 1
-  weight_in_grows(servers, servers[last].zone, last)
-  prove stretches[last].to == stretches[last].slot * clients
 }
 
 proof fn one_circle_is_in_order(stretches: [Stretch], servers: [Server], clients: Int) {
@@ -80,7 +70,6 @@ proof fn Ring.zone_is_covered(self, zone: Str, position: Int, width: Int) {
   require 0 <= position < @clients, 0 <= width <= @clients
   claim @length_in_zone(zone, position, width, @servers.size) == width * weight_in(@servers, zone)
 
-  weight_in_grows(@servers, zone, 0)
   @stretches_join_up(zone, position, width, @servers.size)
 }
 

@@ -56,8 +56,6 @@ proof fn length_is_at_most(
 
   if stretches.last() is some(last) {
     length_is_at_most(stretches[..stretches.size - 1], clients, position, width, longest)
-    prove 0 <= width * last.slot <= clients * last.slot
-    prove arc_length(last, clients, position, width) <= longest
   }
 }
 

@@ -66,7 +66,6 @@ proof fn Ring.stretch_follows_layout(self, servers: [Server], i: Int) {
   prove weight_before(@servers[i..], server) == 0
   prove weight_before(@servers[..i], server) == weight_in(@servers[..i], server.zone)
   prove weight_before(@servers, server) == weight_before(servers, server)
-  prove zone_weight(@servers, server.zone) == zone_weight(servers, server.zone)
 }
 
 // Of every arc, each zone has as many parts for each slot as it has weight.
@@ -80,7 +79,6 @@ pub proof fn Ring.zone_gets_its_share(self, servers: [Server], position: Int, zo
 
   @same_arc(servers, @width, position)
   @zone_is_covered(zone, position, @width)
-  prove zone_weight(servers, zone) == weight_in(@servers, zone)
   prove @servers.sum(server => if server.zone == zone {
     parts_in_arc(servers, @clients, @width, position, server)
   } else {

@@ -27,8 +27,6 @@ pub proof fn Subset.outages_add_up(self, first: [Text], second: [Text], both: [T
       == (@is_down(share.server, first) or @is_down(share.server, second))
   } by {
     prove @is_down(share.server, both) == both.has(@zone_at(i))
-    prove @is_down(share.server, first) == first.has(@zone_at(i))
-    prove @is_down(share.server, second) == second.has(@zone_at(i))
   }
 
   if @without(first) returns rest {
@@ -113,7 +111,6 @@ pub proof fn Ring.outage_leaves(
 
   parts_by_server(kept, @servers)
   @zones_are_covered(down, position, @width)
-  prove weight_left(servers, down) == weight_left(@servers, down)
   prove @servers.sum(server => parts_in(kept, server.name))
     == range_list(0, @servers.size).sum(i => if down.has(@servers[i].zone) {
       0
@@ -121,7 +118,6 @@ pub proof fn Ring.outage_leaves(
       arc_length(@stretches[i], @clients, position, @width)
     })
 
-  prove kept.sum(share => share.parts) == @width * weight_left(servers, down)
   prove (kept.sum(share => share.parts) > 0) == (kept.size > 0)
 }
 
@@ -133,10 +129,6 @@ proof fn parts_by_server(shares: [Share], servers: [Server]) {
   }
 
   claim servers.sum(server => parts_in(shares, server.name)) == shares.sum(share => share.parts)
-
-  prove every share in shares {
-    share.parts == servers.sum(server => if share.server == server.name { share.parts } else { 0 })
-  }
 
   sum_by_rows_or_columns(
     servers,

@@ -123,6 +123,36 @@ proof fn one_more_passed(is_passed: [Bool], i: Int, met: Int) {
   claim flagged(after, met) == flagged(is_passed, met) - Int(i < met <= i + is_passed.size)
 }
 
+// Between two ends, the stretches that have been flagged are just those that a client has passed.
+proof fn flags_follow_position(
+  stretches: [Stretch],
+  by_end: [Int],
+  is_passed: [Bool],
+  done: Int,
+  position: Int,
+) {
+  spec count = stretches.size
+
+  require by_end.size == count, is_passed.size == count, 0 <= done < count
+  require every j in by_end { 0 <= j < count }, every j in 0..count { by_end.has(j) }
+  require every k, j in by_end {
+    is_passed[j] == (k < done) and every earlier in 0..k {
+      stretches[by_end[earlier]].end_slot() <= stretches[j].end_slot()
+    }
+  }
+
+  require done == 0 or stretches[by_end[done - 1]].end_slot() == position
+  require position < stretches[by_end[done]].end_slot()
+
+  claim every j, stretch in stretches {
+    is_passed[j] == (stretch.end_slot() <= position)
+      and (is_passed[j] or stretches[by_end[done]].end_slot() <= stretch.end_slot())
+  }
+
+  claim every met in -1..=2 * count { flagged(is_passed, met) == counted(stretches, position, met) }
+  claim counted(stretches, position, 2 * count) == count
+}
+
 // An arc reaches the stretches whose turns start before it ends.
 proof fn reached_by_turns(stretches: [Stretch], clients: Int, position: Int, width: Int) {
   require fill_circles(stretches, clients), 0 <= position < clients, width >= 1
@@ -142,12 +172,6 @@ proof fn reached_by_slots(stretch: Stretch, clients: Int, position: Int, width: 
   claim (arc_length(stretch, clients, position, width) > 0)
     == (stretch.first_slot() + (if stretch.end_slot() <= position { clients } else { 0 })
       < position + width)
-
-  prove (stretch.end_slot() <= position) == (stretch.to <= position * stretch.slot)
-  prove (stretch.first_slot() < position + width)
-    == (stretch.from < (position + width) * stretch.slot)
-  prove (stretch.first_slot() + clients < position + width)
-    == (stretch.from < (position + width - clients) * stretch.slot)
 }
 
 proof fn slots_are_inside(stretch: Stretch, clients: Int) {
@@ -172,10 +196,4 @@ proof fn count_of_run(stretches: [Stretch], position: Int, passed: Int, met: Int
 proof fn any_order_is_as_narrow(a: [Stretch], b: [Stretch], clients: Int, width: Int, reach: Int) {
   require is_permutation(a, b), is_narrowest(a, clients, width, reach)
   claim is_narrowest(b, clients, width, reach)
-
-  prove every other in 1..=width {
-    every position in 0..clients {
-      servers_reached(a, clients, position, other) == servers_reached(b, clients, position, other)
-    }
-  }
 }
