@@ -15,7 +15,7 @@ pub spec fn parts_in_arc(
   slot = zone_weight(servers, server.zone)
   start = position * slot
   end = (position + width) * slot
-  from = weight_before(servers, server) * clients
+  from = weight_before_in_zone(servers, server) * clients
   to = from + server.weight * clients
 
   // An arc that passes the end of the circle meets the servers again, one lap on.
@@ -32,12 +32,12 @@ pub spec fn weight_left(servers: [Server], down: [Text]) -> Int {
   servers.sum(server => if down.has(server.zone) { 0 } else { server.weight })
 }
 
-pub spec fn weight_before(servers: [Server], server: Server) -> Int {
-  servers.sum(each => if each.zone == server.zone and each.name < server.name {
-    each.weight
-  } else {
-    0
-  })
+pub spec fn weight_before_in_zone(servers: [Server], server: Server) -> Int {
+  weight_before(servers.filter(each => each.zone == server.zone), server.name)
+}
+
+pub spec fn weight_before(servers: [Server], name: Str) -> Int {
+  servers.sum(server => if server.name < name { server.weight } else { 0 })
 }
 
 // How many servers a client would get, if arcs had this width.

@@ -58,14 +58,14 @@ proof fn Ring.same_arc(self, servers: [Server], width: Int, position: Int) {
 
 proof fn Ring.stretch_follows_layout(self, servers: [Server], i: Int) {
   require @is_made_from(servers), 0 <= i < @servers.size
-  claim @stretches[i].from == weight_before(servers, @servers[i]) * @clients
+  claim @stretches[i].from == weight_before_in_zone(servers, @servers[i]) * @clients
   claim @stretches[i].slot == zone_weight(servers, @servers[i].zone)
 
   // On the ring, the servers with earlier names are just the first i.
   server = @servers[i]
-  prove weight_before(@servers[i..], server) == 0
-  prove weight_before(@servers[..i], server) == weight_in(@servers[..i], server.zone)
-  prove weight_before(@servers, server) == weight_before(servers, server)
+  prove weight_before_in_zone(@servers[i..], server) == 0
+  prove weight_before_in_zone(@servers[..i], server) == weight_in(@servers[..i], server.zone)
+  prove weight_before_in_zone(@servers, server) == weight_before_in_zone(servers, server)
 }
 
 // Of every arc, each zone has as many parts for each slot as it has weight.
