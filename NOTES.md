@@ -6,12 +6,12 @@
 ## Rules that must always hold
 1. My fractions add up to exactly one.
 2. When all clients send equal traffic, each server's combined share is exactly its share of the weight. So a server of weight 0 gets nothing.
-3. I get at least the minimum number of different servers, over all zones together, if that many have positive weight, and otherwise all that have.
+3. I get at least the minimum number of different servers, over all zones together, if that many have positive weight, and otherwise all that have. That isn't promised once I leave out a zone.
 4. My arc is no wider than it takes to give every client that minimum. It has one width for all clients and all zones.
 5. Clients that know the same servers agree, whatever order each heard of them in. If the list is bad, they agree on what's wrong with it.
 6. My picks go only to my own servers, and as often as my fractions say, whichever large range my random numbers come from.
 7. After I open and close what I'm told to, I'm connected to just my new servers, and no connection that I still need was closed.
-8. I send each zone exactly its share of the total weight.
+8. Until I leave one out, I send each zone exactly its share of the total weight.
 9. When all clients send equal traffic and leave out the same zones, each remaining server's combined share is exactly its share of the remaining weight. The zones that are left out get nothing, from fractions or from picks.
 
 ## Other rules
