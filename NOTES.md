@@ -1,7 +1,7 @@
 # Notes
 
 ## Open questions
-- **Must a program that lists every field of `Server`, or every case of `Problem`, still compile?** Programs that give no zones have to, but a server also gets a zone, and an outage a new problem. I made those a field with a default and a new case. So a pattern that takes a `Server` apart now needs `zone: _`, and a `match` on a `Problem` with no `else` needs one more arm. Avoiding that would take a second type of server and a second type of failure.
+- **What should happen when one name is listed with different weights or zones?** The ticket on repeats says to keep the first entry, but that breaks rule 5 below. A client that hears ash (weight 1) before ash (weight 3) would lay out another ring than one that hears them the other way round, and the load would be uneven with no error. So such a list is still refused, with "server ash is listed more than once", and all other repeats are accepted. To accept it too, either drop rule 5 and have all clients use one order, or choose the entry by something other than its place, such as the lowest weight and then the first zone.
 
 ## Rules that must always hold
 1. My fractions add up to exactly one.
@@ -13,12 +13,14 @@
 7. After I open and close what I'm told to, I'm connected to just my new servers, and no connection that I still need was closed.
 8. Until I leave one out, I send each zone exactly its share of the total weight.
 9. When all clients send equal traffic and leave out the same zones, each remaining server's combined share is exactly its share of the remaining weight. The zones that are left out get nothing, from fractions or from picks.
+10. Listing a server again never adds to its share of the load. It's one server among the ring's servers, in its zone's weight and the total weight, toward the minimum and toward the limit on total weight.
 
 ## Other rules
 - Names and zones are compared byte by byte, so "s10" comes before "s2", "A" and "a" are different servers, and "East" and "east" are different zones.
 - A zone whose weights are all 0 is ignored, so it doesn't count as remaining in an outage.
-- A name that's listed twice is refused even if it's in two zones or one of its weights is 0, since it's unclear which was meant.
-- If the input has several problems, the one reported is the first of these: the client count, the minimum, a bad server, the total weight. Of several bad servers it's the first by name, and a name that's repeated and has a negative weight is reported as negative.
+- Entries for one name agree if they have the same weight and zone, or all have weight 0, whose zone makes no difference. Otherwise they conflict, even if just one has weight 0.
+- A negative weight is refused in any entry, even a later one for its name.
+- If the input has several problems, the one reported is the first of these: the client count, the minimum, a negative weight, entries that conflict, the total weight. Of several servers with the same problem, it's the first by name.
 - A minimum of 0 gives the same subsets as a minimum of 1.
 - Connections to open are listed in order of name across all zones, and those to close in the order that they were given. A server that changes zone and stays in a subset keeps its connection.
 - The order of the zones that are left out doesn't matter, and unknown or repeated ones are ignored. Leaving them out one after another equals leaving them out together.
