@@ -22,6 +22,7 @@ pub type Problem =
   | no_clients
   | negative_minimum
   | negative_weight(Text)
+  // The name is listed with different weights or zones.
   | duplicate_server(Text)
   | no_servers
   | too_large
@@ -70,7 +71,8 @@ pub type Ring {
   claim 0 <= @minimum <= @servers.size and is_narrowest(@stretches, @clients, @width, @minimum)
 
 // Lays out the servers, which may be given in any order, and chooses the narrowest arc with which
-// every client reaches `minimum` of them.
+// every client reaches `minimum` of them. A server that's listed again counts once, and is refused
+// if its entries conflict.
 pub fn Ring.new(servers: [Server], clients: Int, minimum: Int) -> Ring fails Problem {
   spec weight = servers.sum(server => server.weight)
 
@@ -196,25 +198,32 @@ fn active_servers(servers: [Server]) -> List<Server> fails Problem {
     result.sum(server => server.weight) == servers.sum(server => server.weight)
   }
 
-  var sorted = servers.sorted_by(server => server.name[..])
+  var sorted = servers.sorted_by(server => server.name[..]), has_repeats = false
   for i, server in sorted {
-    invariant is_well_formed(sorted[..i])
-
-    proof walk_finds_first(servers, sorted, i)
     if server.weight < 0 { fail :negative_weight(server.name) }
-    if i > 0 and sorted[i - 1].name == server.name {
-      // Entries of one name are still in the caller's order, which mustn't decide the problem.
-      // Sorting by weight too would settle that, but makes every ring three times as slow.
-      if sorted.any(other => other.name == server.name and other.weight < 0) {
-        fail :negative_weight(server.name)
-      }
+    if i > 0 and sorted[i - 1].name == server.name { has_repeats = true }
+  }
 
-      fail :duplicate_server(server.name)
-    }
+  if has_repeats {
+    refuse_conflicts(sorted)
+    sorted.dedup_by(server => server.name[..])
   }
 
   sorted.retain(server => server.weight > 0)
   sorted
+}
+
+// If a name's entries differed, keeping the first would give another ring to a client that heard of
+// them in another order. The zone of a server of weight 0 is never used, so that may differ.
+fn refuse_conflicts(sorted: [Server]) fails Problem {
+  for i in 1..sorted.size {
+    earlier = sorted[i - 1]
+    later = sorted[i]
+    if earlier.name != later.name { continue }
+    if earlier.weight != later.weight or (later.weight > 0 and earlier.zone != later.zone) {
+      fail :duplicate_server(later.name)
+    }
+  }
 }
 
 // Returns none if the total doesn't fit in an Int.

@@ -72,8 +72,9 @@ test "input that has no balanced answer is refused" {
   expect Ring(weighing([2, -1]), clients: 1, minimum: 1) fails :negative_weight("b")
 }
 
-test "a name that's listed twice is refused, even with a weight of 0" {
-  servers = weighing([1, 1]) + [Server { name: "a", weight: each(0, 1, 2) }]
+test "a name that's listed with two weights is refused, even if one is 0" {
+  var servers = weighing([1, 1])
+  servers.insert(each(0..3), Server { name: "a", weight: each(0, 2) })
   expect Ring(servers, clients: 1, minimum: 1) fails :duplicate_server("a")
 }
 
@@ -88,19 +89,22 @@ test "the circle can be as long as the largest Int, and no longer" {
 test "of two problems, the counts come first, then the servers, and then their total" {
   most = Int.max_value()
   twice = weighing([0]) + weighing([0])
-  bad_lists = [weighing([]), weighing([1, -1]), twice, weighing([most, 1])]
+  conflicting = weighing([0]) + weighing([1])
+  bad_lists = [weighing([]), weighing([1, -1]), twice, conflicting, weighing([most, 1])]
   for servers in bad_lists {
     expect Ring(servers, clients: 0, minimum: each(-1, 1)) fails :no_clients
     expect Ring(servers, clients: 1, minimum: -1) fails :negative_minimum
   }
 
-  // These also have no positive weight.
+  // This also has no positive weight.
   expect Ring(weighing([0, -1]), clients: 1, minimum: 1) fails :negative_weight("b")
-  expect Ring(twice, clients: 1, minimum: 1) fails :duplicate_server("a")
+
+  // A repeat that agrees is no problem, so this only has that one.
+  expect Ring(twice, clients: 1, minimum: 1) fails :no_servers
 
   // These are also too large.
   expect Ring(weighing([most, most, -1]), clients: 2, minimum: 1) fails :negative_weight("c")
-  expect Ring(weighing([most]) + weighing([most]), 2, 1) fails :duplicate_server("a")
+  expect Ring(weighing([most]) + weighing([most - 1]), 2, 1) fails :duplicate_server("a")
 }
 
 // Returns what's wrong with a list of names and weights, if anything.
@@ -110,11 +114,15 @@ fn problem_with(entries: [(Text, Int)]) -> Problem? {
   none
 }
 
-// Of two bad servers, the first by name is reported.
+// A negative weight is reported before a conflict, and of two that are alike, the first by name.
 test problem_with {
   [("b", -1), ("a", -1)]                   => :negative_weight("a")
-  [("b", 1), ("b", 1), ("a", 1), ("a", 1)] => :duplicate_server("a")
-  [("b", -1), ("a", 1), ("a", 1)]          => :duplicate_server("a")
+  [("b", 1), ("b", 1), ("a", 1), ("a", 1)] => none
+  [("b", 1), ("b", 2), ("a", 1), ("a", 2)] => :duplicate_server("a")
+  [("b", 1), ("b", 2), ("a", 1), ("a", 1)] => :duplicate_server("b")
+  [("a", 1), ("a", 1), ("a", 1), ("a", 2)] => :duplicate_server("a")
+  [("b", -1), ("a", 1), ("a", 1)]          => :negative_weight("b")
+  [("b", -1), ("a", 1), ("a", 2)]          => :negative_weight("b")
   [("b", 1), ("b", 1), ("a", -1)]          => :negative_weight("a")
   [("a", 1), ("a", -1)]                    => :negative_weight("a")
   [("a", -1), ("a", 1)]                    => :negative_weight("a")

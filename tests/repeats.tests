@@ -1,0 +1,82 @@
+// Lists that name a server more than once, as a user of the package sees them.
+import subsets { Changes, Ring, Server, Subset }
+
+fn named(names: [Text]) -> List<Server> { names.map(name => Server { name }) }
+
+fn weighing(entries: [(Text, Int)]) -> List<Server> {
+  entries.map(((name, weight)) => Server { name, weight })
+}
+
+fn describe(subset: Subset) -> Text {
+  shares = subset.shares.map(share => "{share.server} {share.parts}").join(", ")
+  "{shares}, of {subset.total_parts}"
+}
+
+fn describe_fleet(ring: Ring) -> List<Text> {
+  List.filled_by(ring.clients, position => describe(ring.subset(position)))
+}
+
+test "a repeated server counts once among the servers and in the total weight" {
+  servers = weighing([("ash", 2), ("birch", 1), ("cedar", 1), ("elm", 1), ("ash", 2), ("elm", 1)])
+  ring = Ring(servers, clients: 5, minimum: 2)
+  expect ring.servers.size == 4 and ring.total_weight == 5
+  expect describe(ring.subset(2)) == "birch 5, cedar 5, elm 5, of 15"
+}
+
+test "a repeated server counts once in its zone, and changes no connection" {
+  four: List<Server> = [
+    Server { name: "ash", weight: 2, zone: "east" },
+    Server { name: "birch", zone: "west" },
+    Server { name: "cedar", zone: "east" },
+    Server { name: "elm", zone: "west" },
+  ]
+
+  subset = Ring(four + four, clients: 5, minimum: 3).subset(3)
+  expect describe(subset) == "ash 4, birch 2, cedar 5, elm 4, of 15"
+  expect describe(subset.without(["west"])) == "ash 4, cedar 5, of 9"
+
+  connected = Ring(four, clients: 5, minimum: 3).subset(3).servers()
+  expect subset.changes_from(connected) == Changes { open: [], close: [] }
+}
+
+test "a repeated server counts once toward the minimum" {
+  ring = Ring(named(["a", "a", "b", "a"]), clients: 4, minimum: 3)
+  expect ring.minimum == 2 and ring.width == 3
+  expect describe_fleet(ring)
+    == ["a 4, b 2, of 6", "a 2, b 4, of 6", "a 2, b 4, of 6", "a 4, b 2, of 6"]
+}
+
+test "a repeated server of weight 0 gets nothing" {
+  servers = weighing([("a", 0), ("b", 1), ("a", 0), ("b", 1)])
+  expect describe_fleet(Ring(servers, clients: 1, minimum: 1)) == ["b 1, of 1"]
+  expect Ring(weighing([("a", 0), ("a", 0)]), clients: 1, minimum: 1) fails :no_servers
+}
+
+test "a repeated server counts once toward the limit on weight" {
+  weight = 1 << 62
+  servers = weighing([("a", weight), ("a", weight)])
+  expect describe_fleet(Ring(servers, clients: 1, minimum: 1)) == ["a {weight}, of {weight}"]
+  expect Ring(servers, clients: 2, minimum: 1) fails :too_large
+}
+
+test "a negative weight is still refused" {
+  servers = weighing([("a", 1), ("a", 1), ("b", -1), ("b", -1)])
+  expect Ring(servers, clients: 1, minimum: 1) fails :negative_weight("b")
+}
+
+test "names that differ in any byte aren't repeats" {
+  ring = Ring(named(["a", "A", "a", "A"]), clients: 2, minimum: 1)
+  expect describe_fleet(ring) == ["A 2, of 2", "a 2, of 2"]
+}
+
+test "entries in two zones conflict in either order, unless both have weight 0" {
+  (one, other) = each(("east", "west"), ("west", "east"), ("east", ""), ("east", "East"))
+  var servers = named(["a", "b", "a"])
+  servers[0].zone = one
+  servers[2].zone = other
+  expect Ring(servers, clients: 1, minimum: 1) fails :duplicate_server("a")
+
+  servers[0].weight = 0
+  servers[2].weight = 0
+  expect describe_fleet(Ring(servers, clients: 1, minimum: 1)) == ["b 1, of 1"]
+}
