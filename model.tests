@@ -36,3 +36,14 @@ pub fn narrowest_width(weights: [Int], zones: [Text], clients: Int, minimum: Int
 
   width
 }
+
+// Returns the places of the entries that count, which are the first for each name. Here the names
+// are in the caller's order.
+pub fn first_places(names: [Text]) -> List<Int> {
+  var places = List<Int>()
+  for place, name in names {
+    if not names[..place].has(name) { places.push(place) }
+  }
+
+  places
+}

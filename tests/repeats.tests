@@ -1,5 +1,7 @@
 // Lists that name a server more than once, as a user of the package sees them.
-import subsets { Changes, Ring, Server, Subset }
+import random
+import subsets { Changes, Ring, Server, Share, Subset }
+import ../model
 
 fn named(names: [Text]) -> List<Server> { names.map(name => Server { name }) }
 
@@ -79,4 +81,73 @@ test "entries in two zones conflict in either order, unless both have weight 0" 
   servers[0].weight = 0
   servers[2].weight = 0
   expect describe_fleet(Ring(servers, clients: 1, minimum: 1)) == ["b 1, of 1"]
+}
+
+fn first_entries(servers: [Server]) -> List<Server> {
+  model.first_places(servers.map(server => server.name)).map(place => servers[place])
+}
+
+type Zone = x | y
+type Weight = Int where 0 <= it <= 5
+type Drawn = List<(Weight, Zone)> where it.size <= 8 and it.any(entry => entry.0 > 0)
+type Clients = Int where 1 <= it <= 12
+type Minimum = Int where 0 <= it <= 9
+
+test "a list with repeats anywhere agrees with the model" (
+  drawn: Drawn,
+  repeats: u8,
+  clients: Clients,
+  minimum: Minimum,
+  seed: Int,
+) {
+  var servers = List<Server>(), rng = random.new(seed)
+  for i, (weight, zone) in drawn {
+    servers.push(Server { name: "s{i}", weight, zone: zone.name })
+  }
+
+  for _ in 0..repeats { servers.push(copy servers[rng.below(servers.size)]) }
+  rng.shuffle(edit servers)
+  ring = Ring(servers, clients, minimum)
+
+  kept = first_entries(servers).sorted_by(server => server.name[..])
+  weights = kept.map(server => server.weight)
+  zones = kept.map(server => server.zone)
+  expect ring.servers == kept.filter(server => server.weight > 0)
+  expect ring.total_weight == weights.sum()
+  expect ring.width == model.narrowest_width(weights, zones, clients, minimum)
+  for position in 0..clients {
+    cells = model.cells_in_arc(weights, zones, clients, ring.width, position)
+    expected = List.filled_by(cells.size, i => Share { server: kept[i].name, parts: cells[i] })
+    expect ring.subset(position).shares == expected.filter(share => share.parts > 0)
+  }
+}
+
+// Returns the servers that take traffic, or why the list is refused.
+fn outcome(servers: [Server]) -> Text {
+  ring = Ring(servers, clients: 3, minimum: 2) catch problem { return "{problem}" }
+  "{ring.servers}"
+}
+
+// Each entry is first for its name in one of a list's rotations.
+test "a small list is refused for a conflict just when its order would decide the answer" {
+  var entries = List<Server>()
+  for name in ["a", "b"] {
+    for weight in 0..3 {
+      for zone in ["x", "y"] { entries.push(Server { name, weight, zone }) }
+    }
+  }
+
+  for a in entries {
+    for b in entries {
+      for c in entries {
+        rotations = [[a, b, c], [b, c, a], [c, a, b]]
+        answers = Set.of(rotations.map(servers => outcome(first_entries(servers))))
+        if answers.size == 1 {
+          expect answers.has(outcome([a, b, c]))
+        } else {
+          expect Ring([a, b, c], clients: 3, minimum: 2) fails :duplicate_server(_)
+        }
+      }
+    }
+  }
 }
