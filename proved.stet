@@ -1,12 +1,14 @@
 // The promises that are about all of the clients at once. This file is only here for its proofs,
 // and the package's users can't import it.
 import ./subsets {
-  Ring, Server, Subset, is_acceptable, parts_in, parts_in_arc, servers_in_arc, weight_left,
-  zone_weight,
+  Ring, Server, Subset, first_entries, is_acceptable, parts_in, parts_in_arc, servers_in_arc,
+  weight_left, zone_weight,
 }
 
 // Works out every client's subset. The claims only speak of what went in and what came out.
 pub fn fleet(servers: [Server], clients: Int, minimum: Int) -> List<Subset> {
+  spec counted = first_entries(servers)
+
   // Every client gets a subset, unless the input is one that README.md says is refused.
   claim terminates
   claim succeeds == is_acceptable(servers, clients, minimum)
@@ -24,7 +26,7 @@ pub fn fleet(servers: [Server], clients: Int, minimum: Int) -> List<Subset> {
   // A subset's servers are all different, so this counts servers.
   claim if succeeds {
     every subset in result {
-      subset.shares.size >= min(minimum, servers.count(server => server.weight > 0))
+      subset.shares.size >= min(minimum, counted.count(server => server.weight > 0))
     }
   }
 
@@ -36,7 +38,7 @@ pub fn fleet(servers: [Server], clients: Int, minimum: Int) -> List<Subset> {
   // A server's parts are to all the parts as its weight is to all the weight.
   claim if succeeds {
     every server in servers {
-      result.sum(subset => parts_in(subset.shares, server.name)) * servers.sum(each => each.weight)
+      result.sum(subset => parts_in(subset.shares, server.name)) * counted.sum(each => each.weight)
         == server.weight * clients * result[0].total_parts
     }
   }
@@ -56,7 +58,7 @@ pub fn fleet(servers: [Server], clients: Int, minimum: Int) -> List<Subset> {
 
     next = ring.subset(position)
 
-    // No name is listed twice, so a server of weight 0 can't share its name with one on the ring.
+    // No entries conflict, so a server of weight 0 can't share its name with one on the ring.
     prove every server in servers {
       server.weight > 0 or every share in next.shares { share.server != server.name }
     }
@@ -84,8 +86,10 @@ pub fn fleet_in_outage(
   minimum: Int,
   down: [Text],
 ) -> List<Subset> {
+  spec counted = first_entries(servers)
+
   // No client is left with nowhere to send while any zone that has weight is up.
-  claim succeeds == (is_acceptable(servers, clients, minimum) and weight_left(servers, down) > 0)
+  claim succeeds == (is_acceptable(servers, clients, minimum) and weight_left(counted, down) > 0)
   claim if succeeds { result.size == clients }
 
   // Nothing goes to a zone that's down, whatever the random number.
@@ -114,7 +118,7 @@ pub fn fleet_in_outage(
 
   claim if succeeds {
     every server in servers {
-      result.sum(subset => parts_in(subset.shares, server.name)) * weight_left(servers, down)
+      result.sum(subset => parts_in(subset.shares, server.name)) * weight_left(counted, down)
         == if down.has(server.zone) { 0 } else { server.weight * clients * result[0].total_parts }
     }
   }
@@ -122,9 +126,9 @@ pub fn fleet_in_outage(
   ring = Ring(servers, clients, minimum)
   var all = List<Subset>()
   for position in 0..clients {
-    invariant all.size == position and (position == 0 or weight_left(servers, down) > 0)
+    invariant all.size == position and (position == 0 or weight_left(counted, down) > 0)
     invariant every subset in all {
-      subset.total_parts == ring.width * weight_left(servers, down)
+      subset.total_parts == ring.width * weight_left(counted, down)
     }
 
     invariant every i, server in ring.servers {
@@ -139,7 +143,7 @@ pub fn fleet_in_outage(
     }
 
     whole = ring.subset(position)
-    proof ring.outage_leaves(servers, whole, position, down)
+    proof ring.outage_leaves(counted, whole, position, down)
     next = whole.without(down)
     all.push(next)
   }
@@ -162,8 +166,9 @@ pub fn fleet_in_outage(
 
 // What one client does. These claims, too, only speak of what went in and what came out.
 pub fn one_client(servers: [Server], clients: Int, minimum: Int, position: Int) -> Subset {
-  spec weight = servers.sum(server => server.weight)
-  spec wanted = min(minimum, servers.count(server => server.weight > 0))
+  spec counted = first_entries(servers)
+  spec weight = counted.sum(server => server.weight)
+  spec wanted = min(minimum, counted.count(server => server.weight > 0))
 
   claim succeeds == (is_acceptable(servers, clients, minimum) and 0 <= position < clients)
 
@@ -171,21 +176,21 @@ pub fn one_client(servers: [Server], clients: Int, minimum: Int, position: Int) 
   claim if succeeds {
     result.total_parts % weight == 0
       and result.shares.size
-        == servers_in_arc(servers, clients, result.total_parts / weight, position)
+        == servers_in_arc(counted, clients, result.total_parts / weight, position)
       and every server in servers {
         parts_in(result.shares, server.name)
-          == parts_in_arc(servers, clients, result.total_parts / weight, position, server)
+          == parts_in_arc(counted, clients, result.total_parts / weight, position, server)
       }
   }
 
   // It sends each zone exactly that zone's share of the weight.
   claim if succeeds {
     every zone: Text {
-      servers.sum(server => if server.zone == zone {
+      counted.sum(server => if server.zone == zone {
         parts_in(result.shares, server.name)
       } else {
         0
-      }) * weight == zone_weight(servers, zone) * result.total_parts
+      }) * weight == zone_weight(counted, zone) * result.total_parts
     }
   }
 
@@ -203,13 +208,13 @@ pub fn one_client(servers: [Server], clients: Int, minimum: Int, position: Int) 
   // With arcs of any fewer slots, some client would have too few servers.
   claim if succeeds {
     every narrower in 1..result.total_parts / weight {
-      any other in 0..clients { servers_in_arc(servers, clients, narrower, other) < wanted }
+      any other in 0..clients { servers_in_arc(counted, clients, narrower, other) < wanted }
     }
   }
 
   ring = Ring(servers, clients, minimum)
   subset = ring.subset(position)
-  proof ring.follows_layout(servers, position)
+  proof ring.follows_layout(counted, position)
   prove subset.total_parts / weight == ring.width
   prove every server in servers {
     server.weight > 0 or every share in subset.shares { share.server != server.name }
@@ -221,17 +226,17 @@ pub fn one_client(servers: [Server], clients: Int, minimum: Int, position: Int) 
 
   prove every server in servers {
     parts_in(subset.shares, server.name)
-      == parts_in_arc(servers, clients, ring.width, position, server)
+      == parts_in_arc(counted, clients, ring.width, position, server)
   }
 
   prove every zone: Text {
-    servers.sum(server => if server.zone == zone {
+    counted.sum(server => if server.zone == zone {
       parts_in(subset.shares, server.name)
     } else {
       0
-    }) == ring.width * zone_weight(servers, zone)
+    }) == ring.width * zone_weight(counted, zone)
   } by {
-    ring.zone_gets_its_share(servers, position, zone)
+    ring.zone_gets_its_share(counted, position, zone)
   }
 
   subset
@@ -257,7 +262,7 @@ pub fn connections(
   claim succeeds == (is_acceptable(servers, clients, minimum) and 0 <= position < clients)
   claim if succeeds {
     (result - 2 * zones.size) * lightest * clients
-      < servers.sum(server => server.weight) + (minimum - 1) * heaviest * clients
+      < first_entries(servers).sum(server => server.weight) + (minimum - 1) * heaviest * clients
   }
 
   ring = Ring(servers, clients, minimum)

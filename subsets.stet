@@ -8,8 +8,8 @@
 pub module
 
 part arcs, layout, traffic, width
-part proofs/agreement, proofs/balance, proofs/blame, proofs/circles, proofs/few
-part proofs/layout, proofs/outage, proofs/picks, proofs/reach
+part proofs/agreement, proofs/balance, proofs/circles, proofs/few
+part proofs/layout, proofs/outage, proofs/picks, proofs/reach, proofs/repeats
 
 // A client that crashed on an odd server list would take the whole fleet with it.
 must not panic
@@ -74,17 +74,18 @@ pub type Ring {
 // every client reaches `minimum` of them. A server that's listed again counts once, and is refused
 // if its entries conflict.
 pub fn Ring.new(servers: [Server], clients: Int, minimum: Int) -> Ring fails Problem {
-  spec weight = servers.sum(server => server.weight)
+  spec counted = first_entries(servers)
+  spec weight = counted.sum(server => server.weight)
 
   claim terminates
   claim never panics
   claim succeeds == is_acceptable(servers, clients, minimum)
   claim if succeeds {
     are_active_of(result.servers, servers)
-      and result.is_made_from(servers)
+      and result.is_made_from(counted)
       and result.total_weight == weight
       and result.clients == clients
-      and result.minimum == min(minimum, servers.count(server => server.weight > 0))
+      and result.minimum == min(minimum, counted.count(server => server.weight > 0))
   }
 
   // A problem that's reported is really there, and is the first in this order.
@@ -184,39 +185,58 @@ pub fn Ring.subset(self, position: Int) -> Subset fails Problem {
   subset_of(shares, zones)
 }
 
-// Checks the list, and returns the servers that take traffic, in the order that all clients share.
+// Checks the list, and returns the servers that take traffic, once each, in the order that all
+// clients share.
 fn active_servers(servers: [Server]) -> List<Server> fails Problem {
-  claim succeeds == is_well_formed(servers)
+  spec counted = first_entries(servers)
+
+  claim succeeds == is_consistent(servers)
   claim if fails problem { blames_first_bad_server(problem, servers) }
   claim if succeeds { is_in_name_order(result) and are_active_of(result, servers) }
   claim if succeeds {
-    is_permutation(result, servers.filter(server => server.weight > 0))
+    is_well_formed(counted) and is_permutation(result, counted.filter(server => server.weight > 0))
   }
 
-  claim if succeeds { result.size == servers.count(server => server.weight > 0) }
+  claim if succeeds { result.size == counted.count(server => server.weight > 0) }
   claim if succeeds {
-    result.sum(server => server.weight) == servers.sum(server => server.weight)
+    result.sum(server => server.weight) == counted.sum(server => server.weight)
   }
 
   var sorted = servers.sorted_by(server => server.name[..]), has_repeats = false
   for i, server in sorted {
+    invariant every j in 0..i { sorted[j].weight >= 0 }
+    invariant has_repeats or is_in_name_order(sorted[..i])
+
     if server.weight < 0 { fail :negative_weight(server.name) }
     if i > 0 and sorted[i - 1].name == server.name { has_repeats = true }
   }
 
   if has_repeats {
     refuse_conflicts(sorted)
+    proof dedup_leaves_each_name(sorted)
     sorted.dedup_by(server => server.name[..])
   }
 
+  prove is_consistent(servers)
+  prove is_in_name_order(sorted) and has_each_name_of(sorted, servers)
   sorted.retain(server => server.weight > 0)
+  prove is_in_name_order(sorted) and are_active_of(sorted, servers)
+  proof active_are_first_entries(sorted, servers)
   sorted
 }
 
 // If a name's entries differed, keeping the first would give another ring to a client that heard of
 // them in another order. The zone of a server of weight 0 is never used, so that may differ.
 fn refuse_conflicts(sorted: [Server]) fails Problem {
+  proved require is_sorted_by_name(sorted), every server in sorted { server.weight >= 0 }
+  claim succeeds == is_consistent(sorted)
+  claim if fails problem { blames_first_bad_server(problem, sorted) }
+
   for i in 1..sorted.size {
+    invariant every k in 0..min(i, sorted.size) {
+      every j in 0..k { not are_in_conflict(sorted[j], sorted[k]) }
+    }
+
     earlier = sorted[i - 1]
     later = sorted[i]
     if earlier.name != later.name { continue }
@@ -241,12 +261,26 @@ fn add_weights(servers: [Server]) -> Int? {
 
 // Whether these describe a fleet that has a balanced answer, on a circle that fits in an Int.
 pub spec fn is_acceptable(servers: [Server], clients: Int, minimum: Int) -> Bool {
-  weight = servers.sum(server => server.weight)
+  weight = first_entries(servers).sum(server => server.weight)
   clients >= 1
     and minimum >= 0
-    and is_well_formed(servers)
+    and is_consistent(servers)
     and 1 <= weight
     and weight * clients <= Int.max_value()
+}
+
+// No weight is negative, and no two entries conflict.
+pub spec fn is_consistent(servers: [Server]) -> Bool {
+  every server in servers { server.weight >= 0 and not has_conflict(servers, server) }
+}
+
+pub spec fn has_conflict(servers: [Server], server: Server) -> Bool {
+  any other in servers { are_in_conflict(server, other) }
+}
+
+// Whether these are different entries for one name, and either would take traffic.
+pub spec fn are_in_conflict(one: Server, other: Server) -> Bool {
+  one.name == other.name and one != other and (one.weight > 0 or other.weight > 0)
 }
 
 // No weight is negative, and no name is listed twice.
@@ -258,20 +292,23 @@ pub spec fn is_well_formed(servers: [Server]) -> Bool {
 
 // Whether this is the problem to report for a list of servers.
 pub spec fn is_first_problem(problem: Problem, servers: [Server], clients: Int) -> Bool {
-  weight = servers.sum(server => server.weight)
+  weight = first_entries(servers).sum(server => server.weight)
   match problem {
-    :no_servers => is_well_formed(servers) and weight == 0
-    :too_large => is_well_formed(servers) and weight * clients > Int.max_value()
-    else => not is_well_formed(servers) and blames_first_bad_server(problem, servers)
+    :no_servers => is_consistent(servers) and weight == 0
+    :too_large => is_consistent(servers) and weight * clients > Int.max_value()
+    else => not is_consistent(servers) and blames_first_bad_server(problem, servers)
   }
 }
 
-// Whether the problem is about the first name, in order, that has something wrong with it.
+// Whether the problem is about the first name, in order, that has a negative weight, or if there's
+// none, the first whose entries conflict.
 pub spec fn blames_first_bad_server(problem: Problem, servers: [Server]) -> Bool {
   match problem {
-    :negative_weight(name) => is_negative(servers, name) and are_good_before(servers, name)
+    :negative_weight(name) => is_negative(servers, name)
+      and every server in servers { server.weight >= 0 or name <= server.name }
     :duplicate_server(name) => is_repeated(servers, name)
-      and not is_negative(servers, name)
+      and (every server in servers { server.weight >= 0 })
+      and (any server in servers { server.name == name and has_conflict(servers, server) })
       and are_good_before(servers, name)
     else => false
   }
@@ -287,7 +324,7 @@ pub spec fn is_repeated(servers: [Server], name: Str) -> Bool {
 
 pub spec fn are_good_before(servers: [Server], name: Str) -> Bool {
   every server in servers {
-    if server.name < name { server.weight >= 0 and not is_repeated(servers, server.name) }
+    if server.name < name { server.weight >= 0 and not has_conflict(servers, server) }
   }
 }
 
@@ -300,6 +337,12 @@ pub spec fn are_active_of(active: [Server], servers: [Server]) -> Bool {
 spec fn is_in_name_order(servers: [Server]) -> Bool {
   every i in 0..servers.size {
     every j in 0..i { servers[j].name < servers[i].name }
+  }
+}
+
+spec fn is_sorted_by_name(servers: [Server]) -> Bool {
+  every i in 0..servers.size {
+    every j in 0..i { servers[j].name <= servers[i].name }
   }
 }
 
