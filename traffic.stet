@@ -98,7 +98,6 @@ pub fn Subset.without(self, down: [Text]) -> Subset fails Problem {
     invariant every k, kept in shares { @has_in_zone(kept.server, zones[k]) }
 
     zone = @zone_at(i)
-    prove @is_down(share.server, down) == down.has(zone)
     if not down_zones.has(zone) {
       shares.push(share)
       zones.push(zone)

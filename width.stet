@@ -46,6 +46,8 @@ fn narrowest_on_circles(unsorted: [Stretch], clients: Int, reach: Int) -> Int {
 
   for done, i in by_end {
     invariant position == if done == 0 { 0 } else { stretches[by_end[done - 1]].end_slot() }
+
+    // The stretches that are passed are just those whose ends have been visited.
     invariant is_passed.size == count and every k, j in by_end { is_passed[j] == (k < done) }
     invariant 0 <= met <= 2 * count and reached == flagged(is_passed, met)
     invariant flagged(is_passed, met - 1) < reach

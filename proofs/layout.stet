@@ -84,8 +84,4 @@ pub proof fn Ring.zone_gets_its_share(self, servers: [Server], position: Int, zo
   } else {
     0
   }) == @length_in_zone(zone, position, @width, @servers.size)
-
-  prove every server in servers {
-    server.weight > 0 or parts_in_arc(servers, @clients, @width, position, server) == 0
-  }
 }

@@ -101,10 +101,6 @@ pub proof fn Ring.outage_leaves(
       == if down.has(server.zone) { 0 } else { parts_in(whole.shares, server.name) }
   }
 
-  prove every share in kept {
-    any server in @servers { server.name == share.server and not down.has(server.zone) }
-  }
-
   prove every server in servers {
     server.weight > 0 or every share in kept { share.server != server.name }
   }

@@ -114,6 +114,5 @@ proof fn factors_cancel(n: u64, a: u64, b: u64) {
   spec laps = n * a / (1 << 64)
   spec more = a * b / (1 << 64)
   prove n *% a == n * a - laps * (1 << 64)
-  prove a * b == 1 + more * (1 << 64)
   prove (n *% a) * b == n + (n * more - laps * b) * (1 << 64)
 }
