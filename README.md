@@ -86,6 +86,11 @@ open [], close ["birch", "elm"]
 
 **Every client connects to every zone, so zones should be few, and none tiny.** A server that's alone in its zone holds a connection from every client, however light it is. Only a zone whose weights are all 0 is ignored.
 
+### Repeated names
+A list may name a server any number of times, as when it joins the answers of two registries. The first entry is kept and the later ones are skipped, so weights aren't added together. It's one server in the ring, in its zone's weight and the total weight, toward the minimum and toward the limit on total weight. Names are compared byte by byte, so "a" and "A" are two servers.
+
+**A name's entries have to agree on its weight and zone.** If they conflict, the list is refused with "server ash is listed more than once". Keeping the first would give different rings to clients that heard of the entries in different orders, and unbalance the load with no error. Entries that all have weight 0 may differ in zone. A negative weight is refused in any entry.
+
 ### The calls
 | Call | What it does |
 |-|-|
@@ -99,7 +104,7 @@ open [], close ["birch", "elm"]
 | `subset.server_at(part)` | Picks with no rounding at all, from a number that you draw below `total_parts`. |
 | `subset.changes_from(connected)` | Lists the connections to open and to close, given the names that you're connected to. |
 
-`Ring` fails with a `Problem` if there are no clients, the minimum or a weight is negative, a name is listed twice, no weight is positive, or the total weight times the number of clients reaches 2^63. `subset` fails if the position isn't below the number of clients, or is negative. `without` fails with "every zone is down" if nothing would remain.
+`Ring` fails with a `Problem` if there are no clients, the minimum or a weight is negative, a name's entries conflict, no weight is positive, or the total weight times the number of clients reaches 2^63. `subset` fails if the position isn't below the number of clients, or is negative. `without` fails with "every zone is down" if nothing would remain.
 
 A ring costs one sort of the servers, or three if they're in several zones, and a subset one pass over them, however many clients there are. `without` is one pass over the subset, and a pick or `zone_of` a binary search of it.
 
@@ -111,7 +116,7 @@ A ring costs one sort of the servers, or three if they're in several zones, and 
 - A resize moves every arc, and can replace most connections. With 1,000 equal servers and a minimum of 10, going from 1,000 clients to 1,100 closes about 95% of them.
 
 ## What's proved
-For every input:
+For every input, with a repeated server counted once:
 - A client's fractions are positive, and add up to exactly one.
 - When all clients send equal traffic, each server's combined share is exactly its share of the weight. Nothing goes to a server that has weight 0 or isn't listed.
 - Every client sends each zone exactly that zone's share of the weight, and `zone_of` gives the zone that the list gave.
@@ -121,6 +126,7 @@ For every input:
 - A client's fractions are just what its arc covers on each zone's circle, and with any narrower whole number of slots some client would miss that minimum. This is proved against layout.stet, which describes an arc from the caller's list alone.
 - With a minimum of 1 or more, a client has fewer than `2 * zones + (total weight / clients + (minimum - 1) * heaviest) / lightest` servers, counting only positive weights and the zones that have one. With equal weights, that's at most the minimum plus the servers per client, rounded up, plus two for each zone after the first.
 - The order of the server list makes no difference. Two orders give the same ring, or are both refused with the same `Problem`.
+- Listing a server again never adds to its share of the load. Repeating an entry gives the same ring, or the same `Problem`. Any other entry for a name that's already listed gives the same ring, or the list is refused.
 - Picks go only to the client's own servers. Of the numbers below `total_parts`, `server_at` gives each server for exactly as many as it has parts. Of all 2^64 numbers, `pick` gives each server for its fraction of them, rounded up or down.
 - `changes_from` opens just the subset's servers that aren't connected, closes just the connections that aren't in the subset, and lists none twice. `servers()` and `open` are in order of name, and `close` is in the order given.
 - Input is refused in just the cases above, and accepted in all others. The `Problem` is one that the input really has, and if it has several, the first in the order that NOTES.md gives.
@@ -133,6 +139,6 @@ For every input:
 
 **Where the proofs stop.** They suppose that memory doesn't run out, and say nothing of how long a call takes. They can't show that your clients agree on their input, send equal traffic or supply evenly random numbers.
 
-**Only tested.** The wording of each `Problem`, and that "in order of name" means byte by byte, as does comparing zones. That `pick` follows the fractions when its numbers come from a smaller range than all 2^64. The tests also compare arcs and shares with a model that walks each circle one cell at a time, check a fleet of 5,000 clients and 10,000 servers, and time a ring, a resize and a million picks with 500,000 servers, and a ring, a subset and an outage with that many in zones.
+**Only tested.** The wording of each `Problem`, and that "in order of name" means byte by byte, as does comparing zones. That `pick` follows the fractions when its numbers come from a smaller range than all 2^64. The tests also compare arcs and shares with a model that walks each circle one cell at a time, check a fleet of 5,000 clients and 10,000 servers, and time a ring, a resize and a million picks with 500,000 servers, and a ring, a subset and an outage with that many in zones. They also time rings from a million entries that name 500,000 servers, or just one.
 
-The claims about a whole fleet, and about one client from its input to its subset, are in proved.stet. Those about the order of the list, the counts of picks and one outage after another are in proofs/agreement.stet, proofs/picks.stet and proofs/outage.stet. `stet prove --list-claims` lists them all.
+The claims about a whole fleet, and about one client from its input to its subset, are in proved.stet. Those about the list's order and its repeats, the counts of picks and one outage after another are in proofs/agreement.stet, proofs/picks.stet and proofs/outage.stet. `stet prove --list-claims` lists them all.
