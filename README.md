@@ -109,36 +109,54 @@ A list may name a server any number of times, as when it joins the answers of tw
 A ring costs one sort of the servers, or three if they're in several zones, and a subset one pass over them, however many clients there are. `without` is one pass over the subset, and a pick or `zone_of` a binary search of it.
 
 ## What the balance depends on
-- All clients have to use the same servers, weights, zones, client count and minimum, with one client at each position. While news of a resize is spreading, the load is only approximate.
+- All clients have to use the same servers, weights, zones, client count and minimum, with one client at each position. While news of a resize is spreading, the load can be far off. Halfway from 1,000 clients to 1,100, some servers can get nothing and others nearly twice their share.
 - In an outage, the load is exact once all clients leave out the same zones. The minimum is promised of the original subset, and not of what's left, which may be one server.
 - The minimum isn't a maximum. An arc has to be wide enough to get past the heaviest servers, and an arc of that width elsewhere covers many light ones. With 1,000 clients, a minimum of 10 and 1,000 servers of weight 1, each client gets 10 servers. Give one of those a weight of 100, and most clients get about 110.
 - A server counts toward the minimum however small its share is. With 5,000 clients, 4 equal servers and a minimum of 2, the first client sends 99.9% of its traffic to one server.
 - A resize moves every arc, and can replace most connections. With 1,000 equal servers and a minimum of 10, going from 1,000 clients to 1,100 closes about 95% of them.
 
 ## What's proved
-For every input, with a repeated server counted once:
+These hold for every input, with a repeated server counted once.
+
+**The load**
 - A client's fractions are positive, and add up to exactly one.
 - When all clients send equal traffic, each server's combined share is exactly its share of the weight. Nothing goes to a server that has weight 0 or isn't listed.
-- Every client sends each zone exactly that zone's share of the weight, and `zone_of` gives the zone that the list gave.
-- When all clients send equal traffic and leave out the same zones, each remaining server's combined share is exactly its share of the remaining weight. The zones that are left out get nothing, from fractions or from picks. `without` fails just when no weight remains.
-- `without` keeps the other servers' parts and zones, and adds no server. Leaving out zones one after another gives the same shares as leaving them out together, in any order, and with any repeated or unknown zones.
-- Before any zone is left out, every client gets at least the minimum number of different servers, or all those of positive weight if there are fewer.
-- A client's fractions are just what its arc covers on each zone's circle, and with any narrower whole number of slots some client would miss that minimum. This is proved against layout.stet, which describes an arc from the caller's list alone.
-- With a minimum of 1 or more, a client has fewer than `2 * zones + (total weight / clients + (minimum - 1) * heaviest) / lightest` servers, counting only positive weights and the zones that have one. With equal weights, that's at most the minimum plus the servers per client, rounded up, plus two for each zone after the first.
-- The order of the server list makes no difference. Two orders give the same ring, or are both refused with the same `Problem`.
-- Listing a server again never adds to its share of the load. Repeating an entry gives the same ring, or the same `Problem`. Any other entry for a name that's already listed gives the same ring, or the list is refused.
-- Picks go only to the client's own servers. Of the numbers below `total_parts`, `server_at` gives each server for exactly as many as it has parts. Of all 2^64 numbers, `pick` gives each server for its fraction of them, rounded up or down.
+
+**A subset, before any zone is left out**
+- It has at least the minimum number of different servers, or all those of positive weight if there are fewer.
+- It sends each zone exactly that zone's share of the weight, and `zone_of` gives the zone that the list gave.
+- Its fractions are just what its arc covers on each zone's circle. If the arcs had fewer slots, some client would miss the minimum.
+- With equal weights and a minimum of 1 or more, it has at most the minimum, plus the servers per client (rounded up), plus two for each zone after the first.
+- With any weights and a minimum of 1 or more, it has fewer than `2 * zones + (total weight / clients + (minimum - 1) * heaviest) / lightest` servers. Here `heaviest` and `lightest` are the largest and smallest positive weights. Both limits count only the servers and zones that have weight.
+
+**Outages**
+- When all clients send equal traffic and leave out the same zones, each remaining server's combined share is exactly its share of the remaining weight. The zones that are left out get nothing, from fractions or from picks.
+- `without` keeps the other servers' parts and zones, and adds no server. It fails if no weight remains, and only then.
+- Leaving out zones one after another gives the same shares as leaving them out together. Their order doesn't matter, nor do repeated or unknown zones.
+
+**The server list**
+- Its order makes no difference. Two orders give the same ring, or are both refused with the same `Problem`.
+- Listing a server again never adds to its share of the load. An exact repeat changes nothing. An entry with another weight or zone either gives the same ring, or gets the list refused.
+
+**Picks and connections**
+- Picks go only to the client's own servers, and allocate no memory.
+- Of the numbers below `total_parts`, `server_at` gives each server for exactly as many as it has parts. Of all 2^64 numbers, `pick` gives each server for its fraction of them, rounded up or down.
 - `changes_from` opens just the subset's servers that aren't connected, closes just the connections that aren't in the subset, and lists none twice. `servers()` and `open` are in order of name, and `close` is in the order given.
-- Input is refused in just the cases above, and accepted in all others. The `Problem` is one that the input really has, and if it has several, the first in the order that NOTES.md gives.
-- A pick allocates no memory.
-- Every call on a ring or a subset ends, as does making a ring, and nothing overflows or panics, except as follows.
 
-**Checked at run time.** `server_at` panics on a `part` outside 0..`total_parts`.
-
-**In your own proofs.** Write `claim never panics` on the function that calls the package. Under a `must not panic` line of yours, Stet reports the package's guards as unproved.
+**Failures**
+- Input is refused in the cases listed under "The calls", and in no others. The `Problem` is one that the input really has. If it has several, it's the first in the order that NOTES.md gives.
+- Every call ends, and none overflows or panics, with one exception that's checked at run time: `server_at` panics if `part` is negative, or isn't below `total_parts`.
 
 **Where the proofs stop.** They suppose that memory doesn't run out, and say nothing of how long a call takes. They can't show that your clients agree on their input, send equal traffic or supply evenly random numbers.
 
-**Only tested.** The wording of each `Problem`, and that "in order of name" means byte by byte, as does comparing zones. That `pick` follows the fractions when its numbers come from a smaller range than all 2^64. The tests also compare arcs and shares with a model that walks each circle one cell at a time, check a fleet of 5,000 clients and 10,000 servers, and time a ring, a resize and a million picks with 500,000 servers, and a ring, a subset and an outage with that many in zones. They also time rings from a million entries that name 500,000 servers, or just one.
+**Only tested**
+- That `pick` follows the fractions when its numbers have fewer than 64 random bits.
+- That names and zones are compared byte by byte.
+- The wording of each `Problem`.
+- Speed. Scripts time a ring, a resize, an outage and a million picks with 500,000 servers, and rings from a million entries that name 500,000 servers, or just one.
 
-The claims about a whole fleet, and about one client from its input to its subset, are in proved.stet. Those about the list's order and its repeats, the counts of picks and one outage after another are in proofs/agreement.stet, proofs/picks.stet and proofs/outage.stet. `stet prove --list-claims` lists them all.
+The tests also compare arcs and shares with a slow, plain model, and check a fleet of 5,000 clients and 10,000 servers.
+
+**In your own proofs.** To prove that your function can't panic when it calls the package, write `claim never panics` in it. Don't use a `must not panic` line for that, since Stet then rejects the calls as unproved.
+
+The claims about a whole fleet, and about one client from its input to its subset, are in proved.stet. Those about the list's order and its repeats, the counts of picks and one outage after another are in proofs/agreement.stet, proofs/picks.stet and proofs/outage.stet. layout.stet defines what an arc covers, from the caller's list alone. `stet prove --list-claims` lists them all.
