@@ -86,6 +86,11 @@ open [], close ["birch", "elm"]
 
 **Every client connects to every zone, so zones should be few, and none tiny.** A server that's alone in its zone holds a connection from every client, however light it is. Only a zone whose weights are all 0 is ignored.
 
+### Several servers on one machine
+**A client's servers in a zone are neighbors by name, so they can all be on one machine.** The package can't tell from names which servers fail together. Take 100 machines with 32 ports each, named like `10.0.0.7:8000`, 1,000 clients and a minimum of 10. Then 800 clients use just one machine, and have nowhere to send when it fails. A zone for each machine would connect every client to all 100.
+
+**Begin each name with the part that differs within a machine,** as in `8000/10.0.0.7`. Each of those clients then uses 10 or 11 machines. All clients have to spell the names alike.
+
 ### Repeated names
 A list may name a server any number of times, as when it joins the answers of two registries. The first entry is kept and the later ones are skipped, so weights aren't added together. It's one server in the ring, in its zone's weight and the total weight, toward the minimum and toward the limit on total weight. Names are compared byte by byte, so "a" and "A" are two servers.
 
@@ -152,6 +157,7 @@ These hold for every input, with a repeated server counted once.
 **Only tested**
 - That `pick` follows the fractions when its numbers have fewer than 64 random bits.
 - That names and zones are compared byte by byte.
+- That names which begin with the port spread a client over machines. In those tests, all machines have the same ports and weights.
 - The wording of each `Problem`.
 - Speed. Scripts time a ring, a resize, an outage and a million picks with 500,000 servers, and rings from a million entries that name 500,000 servers, or just one.
 

@@ -14,8 +14,10 @@ part proofs/layout, proofs/outage, proofs/picks, proofs/reach, proofs/repeats
 // A client that crashed on an odd server list would take the whole fleet with it.
 must not panic
 
-// A name is anything that all clients spell alike, such as an address. A server of weight 0 gets no
-// traffic. Servers that fail together share a zone, and the empty text is a zone like any other.
+// A name is anything that all clients spell alike. A client's servers in a zone are neighbors by
+// name, so begin it with what differs within a machine, as in "8000/10.0.0.7". A server of weight 0
+// gets no traffic. Servers that fail together share a zone, and the empty text is a zone like any
+// other.
 pub data Server { name: Text, weight: Int = 1, zone: Text = "" }
 
 pub type Problem =
