@@ -165,6 +165,48 @@ test "zones agree with the model" (drawn: Drawn, clients: Clients, minimum: Mini
   expect_as_model(servers_of(drawn), clients, minimum, seed)
 }
 
+// Adds the servers t0, t1 and so on, each of weight 1 and alone in its zone.
+fn with_tiny_zones(servers: [Server], count: Int) -> List<Server> {
+  servers + List.filled_by(count, i => Server { name: "t{i}", zone: "tiny {i}" })
+}
+
+fn heavy_and_nine_tiny() -> List<Server> {
+  with_tiny_zones(List.filled_by(1000, i => Server { name: "s{i.zero_pad(4)}", weight: 100 }), 9)
+}
+
+fn tiny_count(subset: Subset) -> Int { subset.servers().count(name => name.starts_with("t")) }
+
+test "nine tiny zones use up all but one of a minimum of 10" {
+  fleet = fleet_of(Ring(heavy_and_nine_tiny(), clients: 1000, minimum: 10))
+  expect describe(fleet[0])
+    == "s0000 100000, t0 1, t1 1, t2 1, t3 1, t4 1, t5 1, t6 1, t7 1, t8 1, of 100009"
+  expect fleet.all(subset => subset.shares.size == 10 and tiny_count(subset) == 9)
+}
+
+test "a minimum of 19 gives every client ten servers besides the nine tiny zones" {
+  ring = Ring(heavy_and_nine_tiny(), clients: 1000, minimum: 19)
+  expect ring.width == 10
+  expect fleet_of(ring).all(subset => subset.shares.size == 19 and tiny_count(subset) == 9)
+}
+
+type TinyZones = Int where 1 <= it <= 9
+
+test "raising the minimum by one for each tiny zone gives back the same other servers" (
+  drawn: Drawn,
+  clients: Clients,
+  minimum: Minimum,
+  tiny: TinyZones,
+) {
+  servers = servers_of(drawn)
+  plain = Ring(servers, clients, minimum)
+  raised = Ring(with_tiny_zones(servers, tiny), clients, minimum + tiny)
+  for position, subset in fleet_of(raised) {
+    expect tiny_count(subset) == tiny
+    expect subset.shares.filter(share => not share.server.starts_with("t"))
+      == plain.subset(position).shares
+  }
+}
+
 // Here many stretches start or end in the same slot, and many arcs meet a server twice.
 test "every small fleet in two zones agrees with the model" {
   for a in 0..4 {
