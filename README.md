@@ -86,6 +86,8 @@ open [], close ["birch", "elm"]
 
 **Every client connects to every zone, so zones should be few, and none tiny.** A server that's alone in its zone holds a connection from every client, however light it is. Only a zone whose weights are all 0 is ignored.
 
+**Every zone that has weight counts at least one server toward the minimum, however light it is.** Take 1,000 servers of weight 100 in one zone, nine of weight 1 in a zone each, 1,000 clients and a minimum of 10. Every client gets the nine and just one other, which takes 99.99% of its traffic. Raising the minimum makes up for it: with 19, every client gets the nine and ten others.
+
 ### Several servers on one machine
 **A client's servers in a zone are neighbors by name, so they can all be on one machine.** The package can't tell from names which servers fail together. Take 100 machines with 32 ports each, named like `10.0.0.7:8000`, 1,000 clients and a minimum of 10. Then 800 clients use just one machine, and have nowhere to send when it fails. A zone for each machine would connect every client to all 100.
 
@@ -158,6 +160,7 @@ These hold for every input, with a repeated server counted once.
 - That `pick` follows the fractions when its numbers have fewer than 64 random bits.
 - That names and zones are compared byte by byte.
 - That names which begin with the port spread a client over machines. In those tests, all machines have the same ports and weights.
+- That raising the minimum makes up for tiny zones.
 - The wording of each `Problem`.
 - Speed. Scripts time a ring, a resize, an outage and a million picks with 500,000 servers, and rings from a million entries that name 500,000 servers, or just one.
 
