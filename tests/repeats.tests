@@ -151,3 +151,46 @@ test "a small list is refused for a conflict just when its order would decide th
     }
   }
 }
+
+// Returns what a log would say of a refusal, or none if the input is accepted.
+fn refusal(servers: [Server], clients: Int, minimum: Int) -> Text? {
+  _ = Ring(servers, clients, minimum) catch problem { return "{problem}" }
+  none
+}
+
+test "a conflict is refused for its different weights or zones, in any order" {
+  second = each(
+    Server { name: "ash", weight: 3 },
+    Server { name: "ash", weight: 0 },
+    Server { name: "ash", zone: "east" },
+  )
+
+  var servers = named(each(["ash", "birch"], ["birch", "ash"]))
+  servers.insert(each(0..3), second)
+  expect Ring(servers, clients: 2, minimum: 1) fails :duplicate_server("ash")
+  expect refusal(servers, clients: 2, minimum: 1)
+    == "server ash is listed with different weights or zones"
+}
+
+test "of several conflicts the first by name is reported, and a negative weight before any" {
+  conflicts = [
+    Server { name: "b" },
+    Server { name: "a", zone: "east" },
+    Server { name: "b", weight: 2 },
+    Server { name: "a", zone: "west" },
+  ]
+
+  expect refusal(conflicts, clients: 1, minimum: 1)
+    == "server a is listed with different weights or zones"
+  expect refusal(weighing([("a", 1), ("a", 2), ("b", -1)]), clients: 1, minimum: 1)
+    == "server b has a negative weight"
+}
+
+test "entries of weight 0 in two zones are no conflict, beside a repeat that agrees" {
+  idle: List<Server> = [
+    Server { name: "a", weight: 0, zone: "east" },
+    Server { name: "a", weight: 0, zone: "west" },
+  ]
+
+  expect describe_fleet(Ring(idle + named(["b", "b"]), clients: 1, minimum: 1)) == ["b 1, of 1"]
+}
