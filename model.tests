@@ -47,3 +47,34 @@ pub fn first_places(names: [Text]) -> List<Int> {
 
   places
 }
+
+// Returns what to tell someone whose input is refused, or none if nothing's wrong with it. Each
+// entry is a name, a weight and a zone, in the caller's order.
+pub fn reason_to_refuse(entries: [(Text, Int, Text)], clients: Int, minimum: Int) -> Text? {
+  if clients < 1 { return "there has to be at least one client" }
+  if minimum < 0 { return "the minimum number of servers can't be negative" }
+
+  by_name = entries.sorted()
+  for (name, weight, _) in by_name {
+    if weight < 0 { return "server {name} has a negative weight" }
+  }
+
+  var total: i128 = 0
+  for place in first_places(by_name.map(entry => entry.0)) {
+    (name, weight, zone) = by_name[place]
+    listed = entries.filter(entry => entry.0 == name)
+    if not (listed.all(entry => entry == (name, weight, zone))
+        or listed.all(entry => entry.1 == 0)) {
+      return "server {name} is listed with different weights or zones"
+    }
+
+    total += weight
+  }
+
+  if total == 0 { return "no server has a positive weight" }
+  if total * clients > Int.max_value() {
+    return "the total weight times the number of clients has to be less than 2^63"
+  }
+
+  none
+}

@@ -194,3 +194,24 @@ test "entries of weight 0 in two zones are no conflict, beside a repeat that agr
 
   expect describe_fleet(Ring(idle + named(["b", "b"]), clients: 1, minimum: 1)) == ["b 1, of 1"]
 }
+
+// These lists have every problem that a list can have, alone and together.
+test "every small input is accepted, or refused in words that say what's wrong with it" {
+  (clients, minimum) = each((0, -1), (1, -1), (1, 1), (2, 1))
+  var entries = List<(Text, Int, Text)>()
+  for name in ["a", "b"] {
+    for weight in [-1, 0, 1, 1 << 62] {
+      for zone in ["x", "y"] { entries.push((name, weight, zone)) }
+    }
+  }
+
+  for a in entries {
+    for b in entries {
+      for c in entries {
+        servers = [a, b, c].map(((name, weight, zone)) => Server { name, weight, zone })
+        expect refusal(servers, clients, minimum)
+          == model.reason_to_refuse([a, b, c], clients, minimum)
+      }
+    }
+  }
+}
