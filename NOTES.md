@@ -1,7 +1,7 @@
 # Notes
 
 ## Open questions
-- **What should happen when one name is listed with different weights or zones?** The ticket on repeats says to keep the first entry, but that breaks rule 5 below. A client that hears ash (weight 1) before ash (weight 3) would lay out another ring than one that hears them the other way round, and the load would be uneven with no error. So such a list is still refused, with "server ash is listed more than once", and all other repeats are accepted. To accept it too, either drop rule 5 and have all clients use one order, or choose the entry by something other than its place, such as the lowest weight and then the first zone.
+None.
 
 ## Rules that must always hold
 1. My fractions add up to exactly one.
@@ -18,7 +18,7 @@
 ## Other rules
 - Names and zones are compared byte by byte, so "s10" comes before "s2", "A" and "a" are different servers, and "East" and "east" are different zones.
 - A zone whose weights are all 0 is ignored, so it doesn't count as remaining in an outage.
-- Entries for one name agree if they have the same weight and zone, or all have weight 0, whose zone makes no difference. Otherwise they conflict, even if just one has weight 0.
+- Entries for one name agree if they have the same weight and zone, or all have weight 0, whose zone makes no difference. Otherwise they conflict, even if just one has weight 0, and the list is refused in any order.
 - A negative weight is refused in any entry, even a later one for its name.
 - If the input has several problems, the one reported is the first of these: the client count, the minimum, a negative weight, entries that conflict, the total weight. Of several servers with the same problem, it's the first by name.
 - A minimum of 0 gives the same subsets as a minimum of 1.

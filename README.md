@@ -96,7 +96,7 @@ open [], close ["birch", "elm"]
 ### Repeated names
 A list may name a server any number of times, as when it joins the answers of two registries. The first entry is kept and the later ones are skipped, so weights aren't added together. It's one server in the ring, in its zone's weight and the total weight, toward the minimum and toward the limit on total weight. Names are compared byte by byte, so "a" and "A" are two servers.
 
-**A name's entries have to agree on its weight and zone.** If they conflict, the list is refused with "server ash is listed more than once". Keeping the first would give different rings to clients that heard of the entries in different orders, and unbalance the load with no error. Entries that all have weight 0 may differ in zone. A negative weight is refused in any entry.
+**A name's entries have to agree on its weight and zone.** If they conflict, the list is refused with "server ash is listed with different weights or zones". Keeping the first would give different rings to clients that heard of the entries in different orders, and unbalance the load with no error. Entries that all have weight 0 may differ in zone. A negative weight is refused in any entry.
 
 ### The calls
 | Call | What it does |
@@ -161,7 +161,7 @@ These hold for every input, with a repeated server counted once.
 - That names and zones are compared byte by byte.
 - That names which begin with the port spread a client over machines. In those tests, all machines have the same ports and weights.
 - That raising the minimum makes up for tiny zones.
-- The wording of each `Problem`.
+- The wording of each `Problem`, and that the words of `Ring`'s refusals fit the input.
 - Speed. Scripts time a ring, a resize, an outage and a million picks with 500,000 servers, and rings from a million entries that name 500,000 servers, or just one.
 
 The tests also compare arcs and shares with a slow, plain model, and check a fleet of 5,000 clients and 10,000 servers.

@@ -37,7 +37,7 @@ Problem is Shown {
       :no_clients => "there has to be at least one client"
       :negative_minimum => "the minimum number of servers can't be negative"
       :negative_weight(name) => "server {name} has a negative weight"
-      :duplicate_server(name) => "server {name} is listed more than once"
+      :duplicate_server(name) => "server {name} is listed with different weights or zones"
       :no_servers => "no server has a positive weight"
       :too_large => "the total weight times the number of clients has to be less than 2^63"
       :position_out_of_range(n) => "position {n} isn't from 0 to one less than the client count"

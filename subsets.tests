@@ -151,7 +151,7 @@ test text_of {
   :no_clients                => "there has to be at least one client"
   :negative_minimum          => "the minimum number of servers can't be negative"
   :negative_weight("a")      => "server a has a negative weight"
-  :duplicate_server("a")     => "server a is listed more than once"
+  :duplicate_server("a")     => "server a is listed with different weights or zones"
   :no_servers                => "no server has a positive weight"
   :too_large                 => "the total weight times the number of clients has to be less than 2^63"
   :position_out_of_range(-1) => "position -1 isn't from 0 to one less than the client count"
