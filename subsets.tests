@@ -370,6 +370,50 @@ test "picks follow the fractions, whatever range the random numbers come from" (
   }
 }
 
+// Picks with each of `size` numbers in a row, and returns how many of them give the server.
+fn times_picked(subset: Subset, server: Str, size: Int, start: u64 = 0) -> Int {
+  var times = 0
+  for number in 0..size {
+    if subset.pick(start +% u64(number)) == server { times += 1 }
+  }
+
+  times
+}
+
+fn picks_of_one_in_a_million(name: Str, bits: Int) -> Int {
+  servers = [
+    Server { name },
+    Server { name: "main1", weight: 500_000 },
+    Server { name: "prod2", weight: 499_999 },
+  ]
+
+  times_picked(Ring(servers, clients: 1, minimum: 3).subset(0), name, size: 1 << bits)
+}
+
+// Its share of 15 bits is 0.03 picks, and of 24 bits 16.8.
+test picks_of_one_in_a_million {
+  "canary", 15 => 1
+  "canary", 24 => 18
+  "new", 15    => 0
+  "new", 24    => 17
+}
+
+type Uneven = Int where 1 <= it <= 150
+
+test "each server is within 5% of its share if the range times the smallest fraction is 200" (
+  drawn: [Uneven; 3],
+  start: u64,
+) {
+  subset = Ring(weighing(drawn.map(weight => Int(weight))), clients: 1, minimum: 1).subset(0)
+  fewest_parts = subset.shares.map(share => share.parts).min() else panic("a subset has a share")
+  size = (200 * subset.total_parts).ceil_div(fewest_parts)
+  for share in subset.shares {
+    owed = size * share.parts
+    got = times_picked(subset, share.server, size, start) * subset.total_parts
+    expect (got - owed).abs() * 20 <= owed
+  }
+}
+
 test "a resize opens and closes only what differs" {
   before = Ring(weighing([1, 1, 1, 1]), clients: 4, minimum: 2).subset(2)
   after = Ring(weighing([1, 1, 1, 1, 1, 1]), clients: 4, minimum: 2).subset(2)
