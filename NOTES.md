@@ -9,7 +9,7 @@ None.
 3. I get at least the minimum number of different servers, over all zones together, if that many have positive weight, and otherwise all that have. That isn't promised once I leave out a zone.
 4. My arc is no wider than it takes to give every client that minimum. It has one width for all clients and all zones.
 5. Clients that know the same servers agree, whatever order each heard of them in. If the list is bad, they agree on what's wrong with it.
-6. My picks go only to my own servers, and as often as my fractions say, whichever large range my random numbers come from.
+6. My picks go only to my own servers, and as often as my fractions say, so long as the size of my random numbers' range times my subset's smallest fraction is far more than one. 64 random bits are recommended.
 7. After I open and close what I'm told to, I'm connected to just my new servers, and no connection that I still need was closed.
 8. Until I leave one out, I send each zone exactly its share of the total weight.
 9. When all clients send equal traffic and leave out the same zones, each remaining server's combined share is exactly its share of the remaining weight. The zones that are left out get nothing, from fractions or from picks.

@@ -107,7 +107,7 @@ A list may name a server any number of times, as when it joins the answers of tw
 | `subset.servers()`, `subset.parts_of(name)` | Return the names, and one server's parts, which are 0 if it isn't in the subset. |
 | `subset.zone_of(name)` | Returns a server's zone, or none if it isn't in the subset. |
 | `subset.without(zones)` | Returns the subset without the zones that are down. The other servers keep their parts, and `total_parts` is the sum of those. The result has all of a subset's calls. |
-| `subset.pick(random)` | Picks a server from a `u64` that's drawn evenly from any large range, such as 32 or 64 random bits. The range needs far more numbers than the subset has servers. |
+| `subset.pick(random)` | Picks a server from a `u64` that's drawn evenly from a range. Use 64 random bits. The size of the range times the subset's smallest fraction has to be far more than one. |
 | `subset.server_at(part)` | Picks with no rounding at all, from a number that you draw below `total_parts`. |
 | `subset.changes_from(connected)` | Lists the connections to open and to close, given the names that you're connected to. |
 
@@ -120,6 +120,7 @@ A ring costs one sort of the servers, or three if they're in several zones, and 
 - In an outage, the load is exact once all clients leave out the same zones. The minimum is promised of the original subset, and not of what's left, which may be one server.
 - The minimum isn't a maximum. An arc has to be wide enough to get past the heaviest servers, and an arc of that width elsewhere covers many light ones. With 1,000 clients, a minimum of 10 and 1,000 servers of weight 1, each client gets 10 servers. Give one of those a weight of 100, and most clients get about 110.
 - A server counts toward the minimum however small its share is. With 5,000 clients, 4 equal servers and a minimum of 2, the first client sends 99.9% of its traffic to one server.
+- Picks follow the fractions only if the size of the random numbers' range times the subset's smallest fraction is far more than one, so use 64 bits. With 15 bits, a server whose fraction is one in a million can get 30 times its share, or nothing.
 - A resize moves every arc, and can replace most connections. With 1,000 equal servers and a minimum of 10, going from 1,000 clients to 1,100 closes about 95% of them.
 
 ## What's proved
@@ -157,7 +158,7 @@ These hold for every input, with a repeated server counted once.
 **Where the proofs stop.** They suppose that memory doesn't run out, and say nothing of how long a call takes. They can't show that your clients agree on their input, send equal traffic or supply evenly random numbers.
 
 **Only tested**
-- That `pick` follows the fractions when its numbers have fewer than 64 random bits.
+- That `pick` follows the fractions with fewer than 64 random bits, so long as the size of their range times the smallest fraction is far more than one.
 - That names and zones are compared byte by byte.
 - That names which begin with the port spread a client over machines. In those tests, all machines have the same ports and weights.
 - That raising the minimum makes up for tiny zones.

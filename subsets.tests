@@ -346,7 +346,7 @@ test "32-bit and 63-bit random numbers reach every server" {
 
 type Bits = Int where 12 <= it <= 63
 
-test "picks follow the fractions, whatever range the random numbers come from" (
+test "with 12 to 63 random bits, no server is off by more than 5% of all the picks" (
   drawn: Weights,
   clients: Clients,
   minimum: Minimum,

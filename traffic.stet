@@ -108,8 +108,9 @@ pub fn Subset.without(self, down: [Text]) -> Subset fails Problem {
   subset_of(shares, zones)
 }
 
-// Picks the server for a request, given a number that's drawn evenly from any large range. If all
-// 64 bits are random, each server's chance is within 2^-64 of its fraction (proofs/picks.stet).
+// Picks the server for a request, given a number that's drawn evenly from a range. The size of the
+// range times the subset's smallest fraction has to be far more than one, so use 64 random bits.
+// Each server's chance is then within 2^-64 of its fraction (proofs/picks.stet).
 pub fn Subset.pick(self, random: u64) -> Str {
   claim terminates
   claim never allocates
