@@ -113,7 +113,7 @@ A list may name a server any number of times, as when it joins the answers of tw
 
 `Ring` fails with a `Problem` if there are no clients, the minimum or a weight is negative, a name's entries conflict, no weight is positive, or the total weight times the number of clients reaches 2^63. `subset` fails if the position isn't below the number of clients, or is negative. `without` fails with "every zone is down" if nothing would remain.
 
-A ring costs one sort of the servers, or three if they're in several zones, and a subset one pass over them, however many clients there are. `without` is one pass over the subset, and a pick or `zone_of` a binary search of it.
+A ring costs one sort of the servers, or three if they're in several zones, and a subset one pass over them, however many clients there are. `without` is one pass over the subset, and a pick, `zone_of` or `parts_of` a binary search of it. For up to 128 servers, `parts_of` scans them instead.
 
 ## What the balance depends on
 - All clients have to use the same servers, weights, zones, client count and minimum, with one client at each position. While news of a resize is spreading, the load can be far off. Halfway from 1,000 clients to 1,100, some servers can get nothing and others nearly twice their share.
@@ -163,7 +163,7 @@ These hold for every input, with a repeated server counted once.
 - That names which begin with the port spread a client over machines. In those tests, all machines have the same ports and weights.
 - That raising the minimum makes up for tiny zones.
 - The wording of each `Problem`, and that the words of `Ring`'s refusals fit the input.
-- Speed. Scripts time a ring, a resize, an outage and a million picks with 500,000 servers, and rings from a million entries that name 500,000 servers, or just one.
+- Speed. Scripts time a ring, a resize, an outage and a million picks with 500,000 servers, and rings from a million entries that name 500,000 servers, or just one. Another times `parts_of`, `zone_of` and picks in a subset of 200,000, before an outage and after.
 
 The tests also compare arcs and shares with a slow, plain model, and check a fleet of 5,000 clients and 10,000 servers.
 

@@ -291,6 +291,19 @@ test "nothing overflows on the longest circle" {
   expect Ring(weighing([1]), clients: most, minimum: 1).subset(most - 1).parts_of("a") == 1
 }
 
+test "a server's parts are found in subsets of every size up to twice what's scanned" {
+  for size in 1..=2 * most_to_scan {
+    servers = List.filled_by(size, i => Server { name: "s{i}", weight: i + 1 })
+    subset = Ring(servers, clients: 1, minimum: 1).subset(0)
+    for server in servers {
+      expect subset.parts_of(server.name) == server.weight
+      expect subset.parts_of("{server.name}?") == 0
+    }
+
+    expect subset.parts_of("") == 0 and subset.parts_of("t") == 0
+  }
+}
+
 test "each server is at as many parts as it has" (
   drawn: Weights,
   clients: Clients,

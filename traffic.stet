@@ -47,12 +47,20 @@ pub fn Subset.servers(self) -> List<Text> {
   @shares.map(share => share.server)
 }
 
+// In a subset of up to about this many servers, a scan finds a name sooner than a binary search.
+const most_to_scan = 128
+
 // Returns the numerator of a server's fraction, which is 0 if it isn't one of this client's.
 pub fn Subset.parts_of(self, server: Str) -> Int {
   claim terminates
   claim result == parts_in(@shares, server)
 
-  @shares.first_where(share => share.server == server)?.parts else 0
+  if @shares.size <= most_to_scan {
+    return @shares.first_where(share => share.server == server)?.parts else 0
+  }
+
+  at = @index_of(server) else return 0
+  @shares[at].parts
 }
 
 // Returns a server's zone, or none if it isn't one of this client's.
@@ -61,9 +69,14 @@ pub fn Subset.zone_of(self, server: Str) -> Str? {
   claim (result is not none) == @includes(server)
   claim if result is some(zone) { @has_in_zone(server, zone) }
 
+  @zone_at(try @index_of(server))
+}
+
+// Returns where a server is in `shares`, by a binary search.
+fn Subset.index_of(self, server: Str) -> Int? {
   at = @shares.partition_point(share => share.server < server)
   if at == @shares.size or @shares[at].server != server { return none }
-  @zone_at(at)
+  at
 }
 
 fn Subset.zone_at(self, i: Int) -> Str {
