@@ -47,7 +47,8 @@ pub fn Subset.servers(self) -> List<Text> {
   @shares.map(share => share.server)
 }
 
-// In a subset of up to about this many servers, a scan finds a name sooner than a binary search.
+// A scan beats a binary search in a small subset. For a short name that isn't there, it does so up
+// to about this size.
 const most_to_scan = 128
 
 // Returns the numerator of a server's fraction, which is 0 if it isn't one of this client's.
