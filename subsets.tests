@@ -1,9 +1,7 @@
 import random
 import ./model
-
-// Names the servers "a", "b", "c" and so on.
-fn weighing(weights: [Int]) -> List<Server> {
-  List.filled_by(weights.size, i => Server { name: "{Char(u8('a' + i))}", weight: weights[i] })
+import ./tests/helpers {
+  Clients, Minimum, Weights, describe_fleet, fleet_of, in_one_zone, listing, weighing,
 }
 
 test "servers are laid out by name, leaving out those of weight 0" {
@@ -109,8 +107,7 @@ test "of two problems, the counts come first, then the servers, and then their t
 
 // Returns what's wrong with a list of names and weights, if anything.
 fn problem_with(entries: [(Text, Int)]) -> Problem? {
-  servers = entries.map(((name, weight)) => Server { name, weight })
-  _ = Ring(servers, clients: 1, minimum: 1) catch problem { return problem }
+  _ = Ring(listing(entries), clients: 1, minimum: 1) catch problem { return problem }
   none
 }
 
@@ -171,11 +168,6 @@ test width_for {
   [1, 1, 0, 1], 3, 99  => 3
 }
 
-type Weight = Int where 0 <= it <= 12
-type Weights = List<Weight> where it.size <= 9 and it.any(weight => weight > 0)
-type Clients = Int where 1 <= it <= 16
-type Minimum = Int where 0 <= it <= 10
-
 test "the width agrees with the model" (drawn: Weights, clients: Clients, minimum: Minimum) {
   weights = drawn.map(weight => Int(weight))
   zones = List<Text>.filled(weights.size, "")
@@ -195,20 +187,16 @@ test "the shares agree with the model" (drawn: Weights, clients: Clients, minimu
   }
 }
 
-// Returns each client's shares as text, such as "a:2 b:1".
-fn describe(weights: [Int], clients: Int, minimum: Int) -> List<Text> {
-  ring = Ring(weighing(weights), clients, minimum)
-  List.filled_by(clients, position => {
-    ring.subset(position).shares.map(share => "{share.server}:{share.parts}").join(" ")
-  })
+fn shares_for(weights: [Int], clients: Int, minimum: Int) -> List<Text> {
+  describe_fleet(Ring(weighing(weights), clients, minimum))
 }
 
-test describe {
-  [1, 1, 1], 2, 2 => ["a:2 b:1", "b:1 c:2"]
-  [1, 1, 1], 3, 2 => ["a:3 b:3", "b:3 c:3", "a:3 c:3"]
-  [5, 0, 2], 1, 1 => ["a:5 c:2"]
+test shares_for {
+  [1, 1, 1], 2, 2 => ["a 2, b 1, of 3", "b 1, c 2, of 3"]
+  [1, 1, 1], 3, 2 => ["a 3, b 3, of 6", "b 3, c 3, of 6", "a 3, c 3, of 6"]
+  [5, 0, 2], 1, 1 => ["a 5, c 2, of 7"]
   // The second and third clients' arcs leave "a", and come around to it again.
-  [3, 1], 4, 2    => ["a:12 b:4", "a:12 b:4", "a:12 b:4", "a:12 b:4"]
+  [3, 1], 4, 2    => ["a 12, b 4, of 16", "a 12, b 4, of 16", "a 12, b 4, of 16", "a 12, b 4, of 16"]
 }
 
 test "a position has to be one of the clients'" {
@@ -220,8 +208,7 @@ test "a position has to be one of the clients'" {
 // Checks the spec's three promises for a whole fleet, without using the ring's own numbers.
 fn expect_promises(weights: [Int], clients: Int, minimum: Int) {
   servers = weighing(weights)
-  ring = Ring(servers, clients, minimum)
-  fleet = List.filled_by(clients, position => ring.subset(position))
+  fleet = fleet_of(Ring(servers, clients, minimum))
   whole = fleet[0].total_parts
   for subset in fleet {
     expect subset.total_parts == whole and subset.shares.sum(share => share.parts) == whole
@@ -309,7 +296,7 @@ test "each server is at as many parts as it has" (
   clients: Clients,
   minimum: Minimum,
 ) {
-  ring = Ring(weighing(drawn.map(weight => Int(weight))), clients, minimum)
+  ring = Ring(in_one_zone(drawn), clients, minimum)
   for position in 0..clients {
     subset = ring.subset(position)
     var tally = Map<Text, Int>()
@@ -367,7 +354,7 @@ test "with 12 to 63 random bits, no server is off by more than 5% of all the pic
   start: u64,
   seed: Int,
 ) {
-  subset = Ring(weighing(drawn.map(weight => Int(weight))), clients, minimum).subset(clients / 2)
+  subset = Ring(in_one_zone(drawn), clients, minimum).subset(clients / 2)
   var rng = random.new(seed), requests = Map<Text, Int>()
 
   // The range has from 2^bits up to twice as many numbers.
@@ -467,7 +454,7 @@ test "a resize replaces as many connections as README.md says" {
 test "following the changes tracks any run of resizes" (fleets: List<(Weights, Clients, Minimum)>) {
   var connected = Set<Text>()
   for (drawn, clients, minimum) in fleets {
-    subset = Ring(weighing(drawn.map(weight => Int(weight))), clients, minimum).subset(clients / 2)
+    subset = Ring(in_one_zone(drawn), clients, minimum).subset(clients / 2)
     changes = subset.changes_from(connected.keys())
     for name in changes.open { expect connected.add(name) }
     for name in changes.close { expect connected.swap_remove(name) }

@@ -2,78 +2,59 @@
 import random
 import subsets { Changes, Ring, Server, Share, Subset }
 import ../model
-
-fn named(names: [Text]) -> List<Server> { names.map(name => Server { name }) }
-
-fn weighing(entries: [(Text, Int)]) -> List<Server> {
-  entries.map(((name, weight)) => Server { name, weight })
-}
-
-fn describe(subset: Subset) -> Text {
-  shares = subset.shares.map(share => "{share.server} {share.parts}").join(", ")
-  "{shares}, of {subset.total_parts}"
-}
-
-fn describe_fleet(ring: Ring) -> List<Text> {
-  List.filled_by(ring.clients, position => describe(ring.subset(position)))
+import ./helpers {
+  Clients, Minimum, ZonedWeights, describe, describe_fleet, in_zones, listing, the_four,
 }
 
 test "a repeated server counts once among the servers and in the total weight" {
-  servers = weighing([("ash", 2), ("birch", 1), ("cedar", 1), ("elm", 1), ("ash", 2), ("elm", 1)])
+  servers = listing([("ash", 2), ("birch", 1), ("cedar", 1), ("elm", 1), ("ash", 2), ("elm", 1)])
   ring = Ring(servers, clients: 5, minimum: 2)
   expect ring.servers.size == 4 and ring.total_weight == 5
   expect describe(ring.subset(2)) == "birch 5, cedar 5, elm 5, of 15"
 }
 
 test "a repeated server counts once in its zone, and changes no connection" {
-  four: List<Server> = [
-    Server { name: "ash", weight: 2, zone: "east" },
-    Server { name: "birch", zone: "west" },
-    Server { name: "cedar", zone: "east" },
-    Server { name: "elm", zone: "west" },
-  ]
-
-  subset = Ring(four + four, clients: 5, minimum: 3).subset(3)
+  subset = Ring(the_four + the_four, clients: 5, minimum: 3).subset(3)
   expect describe(subset) == "ash 4, birch 2, cedar 5, elm 4, of 15"
   expect describe(subset.without(["west"])) == "ash 4, cedar 5, of 9"
 
-  connected = Ring(four, clients: 5, minimum: 3).subset(3).servers()
+  connected = Ring(the_four, clients: 5, minimum: 3).subset(3).servers()
   expect subset.changes_from(connected) == Changes { open: [], close: [] }
 }
 
 test "a repeated server counts once toward the minimum" {
-  ring = Ring(named(["a", "a", "b", "a"]), clients: 4, minimum: 3)
+  ring = Ring(listing([("a", 1), ("a", 1), ("b", 1), ("a", 1)]), clients: 4, minimum: 3)
   expect ring.minimum == 2 and ring.width == 3
   expect describe_fleet(ring)
     == ["a 4, b 2, of 6", "a 2, b 4, of 6", "a 2, b 4, of 6", "a 4, b 2, of 6"]
 }
 
 test "a repeated server of weight 0 gets nothing" {
-  servers = weighing([("a", 0), ("b", 1), ("a", 0), ("b", 1)])
+  servers = listing([("a", 0), ("b", 1), ("a", 0), ("b", 1)])
   expect describe_fleet(Ring(servers, clients: 1, minimum: 1)) == ["b 1, of 1"]
-  expect Ring(weighing([("a", 0), ("a", 0)]), clients: 1, minimum: 1) fails :no_servers
+  expect Ring(listing([("a", 0), ("a", 0)]), clients: 1, minimum: 1) fails :no_servers
 }
 
 test "a repeated server counts once toward the limit on weight" {
   weight = 1 << 62
-  servers = weighing([("a", weight), ("a", weight)])
+  servers = listing([("a", weight), ("a", weight)])
   expect describe_fleet(Ring(servers, clients: 1, minimum: 1)) == ["a {weight}, of {weight}"]
   expect Ring(servers, clients: 2, minimum: 1) fails :too_large
 }
 
 test "a negative weight is still refused" {
-  servers = weighing([("a", 1), ("a", 1), ("b", -1), ("b", -1)])
+  servers = listing([("a", 1), ("a", 1), ("b", -1), ("b", -1)])
   expect Ring(servers, clients: 1, minimum: 1) fails :negative_weight("b")
 }
 
 test "names that differ in any byte aren't repeats" {
-  ring = Ring(named(["a", "A", "a", "A"]), clients: 2, minimum: 1)
+  ring = Ring(listing([("a", 1), ("A", 1), ("a", 1), ("A", 1)]), clients: 2, minimum: 1)
   expect describe_fleet(ring) == ["A 2, of 2", "a 2, of 2"]
 }
 
 test "entries in two zones conflict in either order, unless both have weight 0" {
   (one, other) = each(("east", "west"), ("west", "east"), ("east", ""), ("east", "East"))
-  var servers = named(["a", "b", "a"])
+  var servers = listing([("a", 1), ("b", 1), ("a", 1)])
   servers[0].zone = one
   servers[2].zone = other
   expect Ring(servers, clients: 1, minimum: 1) fails :duplicate_server("a")
@@ -87,24 +68,14 @@ fn first_entries(servers: [Server]) -> List<Server> {
   model.first_places(servers.map(server => server.name)).map(place => servers[place])
 }
 
-type Zone = x | y
-type Weight = Int where 0 <= it <= 5
-type Drawn = List<(Weight, Zone)> where it.size <= 8 and it.any(entry => entry.0 > 0)
-type Clients = Int where 1 <= it <= 12
-type Minimum = Int where 0 <= it <= 9
-
 test "a list with repeats anywhere agrees with the model" (
-  drawn: Drawn,
+  drawn: ZonedWeights,
   repeats: u8,
   clients: Clients,
   minimum: Minimum,
   seed: Int,
 ) {
-  var servers = List<Server>(), rng = random.new(seed)
-  for i, (weight, zone) in drawn {
-    servers.push(Server { name: "s{i}", weight, zone: zone.name })
-  }
-
+  var servers = in_zones(drawn), rng = random.new(seed)
   for _ in 0..repeats { servers.push(copy servers[rng.below(servers.size)]) }
   rng.shuffle(edit servers)
   ring = Ring(servers, clients, minimum)
@@ -165,7 +136,7 @@ test "a conflict is refused for its different weights or zones, in any order" {
     Server { name: "ash", zone: "east" },
   )
 
-  var servers = named(each(["ash", "birch"], ["birch", "ash"]))
+  var servers = listing(each([("ash", 1), ("birch", 1)], [("birch", 1), ("ash", 1)]))
   servers.insert(each(0..3), second)
   expect Ring(servers, clients: 2, minimum: 1) fails :duplicate_server("ash")
   expect refusal(servers, clients: 2, minimum: 1)
@@ -182,7 +153,7 @@ test "of several conflicts the first by name is reported, and a negative weight 
 
   expect refusal(conflicts, clients: 1, minimum: 1)
     == "server a is listed with different weights or zones"
-  expect refusal(weighing([("a", 1), ("a", 2), ("b", -1)]), clients: 1, minimum: 1)
+  expect refusal(listing([("a", 1), ("a", 2), ("b", -1)]), clients: 1, minimum: 1)
     == "server b has a negative weight"
 }
 
@@ -192,7 +163,8 @@ test "entries of weight 0 in two zones are no conflict, beside a repeat that agr
     Server { name: "a", weight: 0, zone: "west" },
   ]
 
-  expect describe_fleet(Ring(idle + named(["b", "b"]), clients: 1, minimum: 1)) == ["b 1, of 1"]
+  expect describe_fleet(Ring(idle + listing([("b", 1), ("b", 1)]), clients: 1, minimum: 1))
+    == ["b 1, of 1"]
 }
 
 // These lists have every problem that a list can have, alone and together.

@@ -2,34 +2,15 @@
 import random
 import subsets { Changes, Ring, Server, Share, Subset }
 import ../model
-
-const the_four: List<Server> = [
-  Server { name: "ash", weight: 2, zone: "east" },
-  Server { name: "cedar", zone: "east" },
-  Server { name: "birch", zone: "west" },
-  Server { name: "elm", zone: "west" },
-]
-
-// Names the servers "a", "b", "c" and so on.
-fn lettered(entries: [(Int, Text)]) -> List<Server> {
-  List.filled_by(entries.size, i => {
-    Server { name: "{Char(u8('a' + i))}", weight: entries[i].0, zone: entries[i].1 }
-  })
-}
-
-fn describe(subset: Subset) -> Text {
-  shares = subset.shares.map(share => "{share.server} {share.parts}").join(", ")
-  "{shares}, of {subset.total_parts}"
-}
-
-fn fleet_of(ring: Ring) -> List<Subset> {
-  List.filled_by(ring.clients, position => ring.subset(position))
+import ./helpers {
+  Clients, Minimum, Zone, ZonedWeights, describe, describe_fleet, fleet_of, in_zones, the_four,
+  weighing,
 }
 
 test "a client takes the same slots on every zone's circle" {
   ring = Ring(the_four, clients: 5, minimum: 2)
   expect ring.width == 1
-  expect fleet_of(ring).map(describe) == [
+  expect describe_fleet(ring) == [
     "ash 3, birch 2, of 5",
     "ash 3, birch 2, of 5",
     "ash 3, birch 1, elm 1, of 5",
@@ -67,18 +48,18 @@ const odd_zones: List<Server> = [
 ]
 
 test "zones are compared byte by byte, the empty one counts, and one of no weight doesn't" {
-  expect fleet_of(Ring(odd_zones, clients: 2, minimum: 1)).map(describe)
+  expect describe_fleet(Ring(odd_zones, clients: 2, minimum: 1))
     == ["a 1, b 1, c 2, of 4", "a 1, b 1, d 2, of 4"]
 }
 
 test "a server that's met on both sides of the circle's end counts once" {
-  ring = Ring(lettered([(1, "x"), (1, "y"), (1, "y"), (1, "y"), (1, "y")]), clients: 4, minimum: 3)
+  ring = Ring(weighing([1, 1, 1, 1, 1], ["x", "y", "y", "y", "y"]), clients: 4, minimum: 3)
   expect ring.width == 2
   expect describe(ring.subset(3)) == "a 2, b 4, e 4, of 10"
 }
 
 test "the minimum counts the servers of all zones together" {
-  servers = lettered([(9, "x"), (1, "x"), (1, "y"), (1, "y"), (1, "y"), (1, "y"), (1, "y")])
+  servers = weighing([9, 1, 1, 1, 1, 1, 1], ["x", "x", "y", "y", "y", "y", "y"])
   ring = Ring(servers, clients: 10, minimum: 5)
   expect ring.width == 7
   expect describe(ring.subset(0)) == "a 70, c 10, d 10, e 10, f 5, of 105"
@@ -101,9 +82,9 @@ test "a name can't be listed in two zones" {
 
 test "the limit on weight is for all zones together, and nothing overflows below it" {
   most = Int.max_value()
-  expect Ring(lettered([(3, "x"), (4, "y")]), most / 7 + 1, minimum: 1) fails :too_large
+  expect Ring(weighing([3, 4], ["x", "y"]), most / 7 + 1, minimum: 1) fails :too_large
 
-  ring = Ring(lettered([(1, "x"), (1, "y"), (2, "x"), (3, "y")]), most / 7, minimum: 4)
+  ring = Ring(weighing([1, 1, 2, 3], ["x", "y", "x", "y"]), most / 7, minimum: 4)
   subset = ring.subset(each(0, most / 14, most / 7 - 1))
   expect subset.servers() == ["a", "b", "c", "d"]
   expect subset.parts_of("a") + subset.parts_of("c") == subset.total_parts / 7 * 3
@@ -131,16 +112,6 @@ test "each of 1,000 clients sends a third to each of three zones" {
   }
 }
 
-type Zone = x | y | z
-type Weight = Int where 0 <= it <= 12
-type Drawn = List<(Weight, Zone)> where it.size <= 10 and it.any(entry => entry.0 > 0)
-type Clients = Int where 1 <= it <= 16
-type Minimum = Int where 0 <= it <= 11
-
-fn servers_of(drawn: Drawn) -> List<Server> {
-  lettered(drawn.map(((weight, zone)) => (Int(weight), "{zone.name}")))
-}
-
 // The ring is given the servers in another order than the model.
 fn expect_as_model(servers: [Server], clients: Int, minimum: Int, seed: Int) {
   var shuffled = copy servers, rng = random.new(seed)
@@ -161,8 +132,13 @@ fn expect_as_model(servers: [Server], clients: Int, minimum: Int, seed: Int) {
   }
 }
 
-test "zones agree with the model" (drawn: Drawn, clients: Clients, minimum: Minimum, seed: Int) {
-  expect_as_model(servers_of(drawn), clients, minimum, seed)
+test "zones agree with the model" (
+  drawn: ZonedWeights,
+  clients: Clients,
+  minimum: Minimum,
+  seed: Int,
+) {
+  expect_as_model(in_zones(drawn), clients, minimum, seed)
 }
 
 // Adds the servers t0, t1 and so on, each of weight 1 and alone in its zone.
@@ -192,12 +168,12 @@ test "a minimum of 19 gives every client ten servers besides the nine tiny zones
 type TinyZones = Int where 1 <= it <= 9
 
 test "raising the minimum by one for each tiny zone gives back the same other servers" (
-  drawn: Drawn,
+  drawn: ZonedWeights,
   clients: Clients,
   minimum: Minimum,
   tiny: TinyZones,
 ) {
-  servers = servers_of(drawn)
+  servers = in_zones(drawn)
   plain = Ring(servers, clients, minimum)
   raised = Ring(with_tiny_zones(servers, tiny), clients, minimum + tiny)
   for position, subset in fleet_of(raised) {
@@ -212,7 +188,7 @@ test "every small fleet in two zones agrees with the model" {
   for a in 0..4 {
     for b in 1..4 {
       for c in 0..4 {
-        servers = lettered([(a, "x"), (b, "y"), (1, "x"), (c, "y"), (1, "y")])
+        servers = weighing([a, b, 1, c, 1], ["x", "y", "x", "y", "y"])
         for clients in 1..8 {
           for minimum in 0..7 { expect_as_model(servers, clients, minimum, seed: clients) }
         }
@@ -279,13 +255,13 @@ test "when 1,000 clients leave out one of three zones, each other server gets 1/
 }
 
 test "an outage keeps the load exact, and no pick goes to a zone that's down" (
-  drawn: Drawn,
+  drawn: ZonedWeights,
   clients: Clients,
   minimum: Minimum,
   outages: List<Zone>,
   number: u64,
 ) {
-  servers = servers_of(drawn)
+  servers = in_zones(drawn)
   down = outages.first_items(3).map(zone => "{zone.name}")
   up = servers.filter(server => not down.has(server.zone))
   weight = up.sum(server => server.weight)

@@ -1,0 +1,49 @@
+// What the tests share: ways to write a list of servers and to read a subset, and the ranges that
+// generated inputs are drawn from.
+import subsets { Ring, Server, Subset }
+
+pub const the_four: List<Server> = [
+  Server { name: "ash", weight: 2, zone: "east" },
+  Server { name: "cedar", zone: "east" },
+  Server { name: "birch", zone: "west" },
+  Server { name: "elm", zone: "west" },
+]
+
+// Names the servers "a", "b", "c" and so on. Give a zone for each of them, or for none.
+pub fn weighing(weights: [Int], zones: [Text] = []) -> List<Server> {
+  List.filled_by(weights.size, i => Server {
+    name: "{Char(u8('a' + i))}",
+    weight: weights[i],
+    zone: if zones.is_empty() { "" } else { zones[i] },
+  })
+}
+
+// Takes each entry's name and weight, so a name can be repeated.
+pub fn listing(entries: [(Text, Int)]) -> List<Server> {
+  entries.map(((name, weight)) => Server { name, weight })
+}
+
+pub fn fleet_of(ring: Ring) -> List<Subset> {
+  List.filled_by(ring.clients, position => ring.subset(position))
+}
+
+// Returns the shares as text, such as "a 2, b 1, of 3".
+pub fn describe(subset: Subset) -> Text {
+  shares = subset.shares.map(share => "{share.server} {share.parts}").join(", ")
+  "{shares}, of {subset.total_parts}"
+}
+
+pub fn describe_fleet(ring: Ring) -> List<Text> { fleet_of(ring).map(describe) }
+
+pub type Weight = Int where 0 <= it <= 12
+pub type Zone = x | y | z
+pub type Clients = Int where 1 <= it <= 16
+pub type Minimum = Int where 0 <= it <= 11
+pub type Weights = List<Weight> where it.size <= 10 and it.any(weight => weight > 0)
+pub type ZonedWeights = List<(Weight, Zone)> where it.size <= 10 and it.any(entry => entry.0 > 0)
+
+pub fn in_one_zone(drawn: Weights) -> List<Server> { weighing(drawn.map(weight => Int(weight))) }
+
+pub fn in_zones(drawn: ZonedWeights) -> List<Server> {
+  weighing(drawn.map(entry => Int(entry.0)), drawn.map(entry => "{entry.1.name}"))
+}
