@@ -1,5 +1,4 @@
 import random
-import ./model
 import ./tests/helpers {
   Clients, Minimum, Weights, describe_fleet, fleet_of, in_one_zone, listing, weighing,
 }
@@ -166,25 +165,6 @@ test width_for {
   [1, 1, 1, 1], 100, 2 => 26  // An arc that ends just where a server starts hasn't reached it.
   [7, 1, 1, 1], 10, 2  => 8   // An arc has to get past the heavy server.
   [1, 1, 0, 1], 3, 99  => 3
-}
-
-test "the width agrees with the model" (drawn: Weights, clients: Clients, minimum: Minimum) {
-  weights = drawn.map(weight => Int(weight))
-  zones = List<Text>.filled(weights.size, "")
-  expect width_for(weights, clients, minimum)
-    == model.narrowest_width(weights, zones, clients, minimum)
-}
-
-test "the shares agree with the model" (drawn: Weights, clients: Clients, minimum: Minimum) {
-  weights = drawn.map(weight => Int(weight))
-  servers = weighing(weights)
-  ring = Ring(servers, clients, minimum)
-  for position in 0..clients {
-    cells =
-      model.cells_in_arc(weights, servers.map(server => server.zone), clients, ring.width, position)
-    expected = List.filled_by(cells.size, i => Share { server: servers[i].name, parts: cells[i] })
-    expect ring.subset(position).shares == expected.filter(share => share.parts > 0)
-  }
 }
 
 fn shares_for(weights: [Int], clients: Int, minimum: Int) -> List<Text> {

@@ -1,6 +1,7 @@
 // What the tests share: ways to write a list of servers and to read a subset, and the ranges that
 // generated inputs are drawn from.
 import subsets { Ring, Server, Subset }
+import ../model
 
 pub const the_four: List<Server> = [
   Server { name: "ash", weight: 2, zone: "east" },
@@ -21,6 +22,11 @@ pub fn weighing(weights: [Int], zones: [Text] = []) -> List<Server> {
 // Takes each entry's name and weight, so a name can be repeated.
 pub fn listing(entries: [(Text, Int)]) -> List<Server> {
   entries.map(((name, weight)) => Server { name, weight })
+}
+
+// The model's answer to which entries count.
+pub fn first_entries(servers: [Server]) -> List<Server> {
+  model.first_places(servers.map(server => server.name)).map(place => servers[place])
 }
 
 pub fn fleet_of(ring: Ring) -> List<Subset> {

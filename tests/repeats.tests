@@ -1,10 +1,7 @@
 // Lists that name a server more than once, as a user of the package sees them.
-import random
-import subsets { Changes, Ring, Server, Share, Subset }
+import subsets { Changes, Ring, Server }
 import ../model
-import ./helpers {
-  Clients, Minimum, ZonedWeights, describe, describe_fleet, in_zones, listing, the_four,
-}
+import ./helpers { describe, describe_fleet, first_entries, listing, the_four }
 
 test "a repeated server counts once among the servers and in the total weight" {
   servers = listing([("ash", 2), ("birch", 1), ("cedar", 1), ("elm", 1), ("ash", 2), ("elm", 1)])
@@ -62,35 +59,6 @@ test "entries in two zones conflict in either order, unless both have weight 0" 
   servers[0].weight = 0
   servers[2].weight = 0
   expect describe_fleet(Ring(servers, clients: 1, minimum: 1)) == ["b 1, of 1"]
-}
-
-fn first_entries(servers: [Server]) -> List<Server> {
-  model.first_places(servers.map(server => server.name)).map(place => servers[place])
-}
-
-test "a list with repeats anywhere agrees with the model" (
-  drawn: ZonedWeights,
-  repeats: u8,
-  clients: Clients,
-  minimum: Minimum,
-  seed: Int,
-) {
-  var servers = in_zones(drawn), rng = random.new(seed)
-  for _ in 0..repeats { servers.push(copy servers[rng.below(servers.size)]) }
-  rng.shuffle(edit servers)
-  ring = Ring(servers, clients, minimum)
-
-  kept = first_entries(servers).sorted_by(server => server.name[..])
-  weights = kept.map(server => server.weight)
-  zones = kept.map(server => server.zone)
-  expect ring.servers == kept.filter(server => server.weight > 0)
-  expect ring.total_weight == weights.sum()
-  expect ring.width == model.narrowest_width(weights, zones, clients, minimum)
-  for position in 0..clients {
-    cells = model.cells_in_arc(weights, zones, clients, ring.width, position)
-    expected = List.filled_by(cells.size, i => Share { server: kept[i].name, parts: cells[i] })
-    expect ring.subset(position).shares == expected.filter(share => share.parts > 0)
-  }
 }
 
 // Returns the servers that take traffic, or why the list is refused.

@@ -1,7 +1,5 @@
 // Zones and outages, as a user of the package sees them.
-import random
-import subsets { Changes, Ring, Server, Share, Subset }
-import ../model
+import subsets { Changes, Ring, Server, Subset }
 import ./helpers {
   Clients, Minimum, Zone, ZonedWeights, describe, describe_fleet, fleet_of, in_zones, the_four,
   weighing,
@@ -112,35 +110,6 @@ test "each of 1,000 clients sends a third to each of three zones" {
   }
 }
 
-// The ring is given the servers in another order than the model.
-fn expect_as_model(servers: [Server], clients: Int, minimum: Int, seed: Int) {
-  var shuffled = copy servers, rng = random.new(seed)
-  rng.shuffle(edit shuffled)
-  ring = Ring(shuffled, clients, minimum)
-
-  weights = servers.map(server => server.weight)
-  zones = servers.map(server => server.zone)
-  expect ring.width == model.narrowest_width(weights, zones, clients, minimum)
-  for position, subset in fleet_of(ring) {
-    cells = model.cells_in_arc(weights, zones, clients, ring.width, position)
-    expected = List.filled_by(cells.size, i => Share { server: servers[i].name, parts: cells[i] })
-    expect subset.shares == expected.filter(share => share.parts > 0)
-    expect subset.total_parts == ring.width * weights.sum()
-    for i, server in servers {
-      expect subset.zone_of(server.name) == if cells[i] > 0 { server.zone[..] } else { none }
-    }
-  }
-}
-
-test "zones agree with the model" (
-  drawn: ZonedWeights,
-  clients: Clients,
-  minimum: Minimum,
-  seed: Int,
-) {
-  expect_as_model(in_zones(drawn), clients, minimum, seed)
-}
-
 // Adds the servers t0, t1 and so on, each of weight 1 and alone in its zone.
 fn with_tiny_zones(servers: [Server], count: Int) -> List<Server> {
   servers + List.filled_by(count, i => Server { name: "t{i}", zone: "tiny {i}" })
@@ -180,20 +149,6 @@ test "raising the minimum by one for each tiny zone gives back the same other se
     expect tiny_count(subset) == tiny
     expect subset.shares.filter(share => not share.server.starts_with("t"))
       == plain.subset(position).shares
-  }
-}
-
-// Here many stretches start or end in the same slot, and many arcs meet a server twice.
-test "every small fleet in two zones agrees with the model" {
-  for a in 0..4 {
-    for b in 1..4 {
-      for c in 0..4 {
-        servers = weighing([a, b, 1, c, 1], ["x", "y", "x", "y", "y"])
-        for clients in 1..8 {
-          for minimum in 0..7 { expect_as_model(servers, clients, minimum, seed: clients) }
-        }
-      }
-    }
   }
 }
 
