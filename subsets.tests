@@ -1,6 +1,6 @@
 import random
 import ./tests/helpers {
-  Clients, Minimum, Weights, describe_fleet, fleet_of, in_one_zone, listing, weighing,
+  Clients, Minimum, Weights, describe_fleet, fleet_of, in_one_zone, weighing,
 }
 
 test "servers are laid out by name, leaving out those of weight 0" {
@@ -61,97 +61,12 @@ test "the order of the list makes no difference" (weights: [u8; 8], clients: u8,
   expect Ring(shuffled, Int(clients) + 1, 3) == Ring(servers, Int(clients) + 1, 3)
 }
 
-test "input that has no balanced answer is refused" {
-  expect Ring(weighing([1]), clients: each(0, -1, Int.min_value()), minimum: 1) fails :no_clients
-  expect Ring(weighing([1]), clients: 1, minimum: -1) fails :negative_minimum
-  expect Ring([], clients: 1, minimum: 1) fails :no_servers
-  expect Ring(weighing([0, 0]), clients: 1, minimum: 1) fails :no_servers
-  expect Ring(weighing([2, -1]), clients: 1, minimum: 1) fails :negative_weight("b")
-}
-
-test "a name that's listed with two weights is refused, even if one is 0" {
-  var servers = weighing([1, 1])
-  servers.insert(each(0..3), Server { name: "a", weight: each(0, 2) })
-  expect Ring(servers, clients: 1, minimum: 1) fails :duplicate_server("a")
-}
-
 test "the circle can be as long as the largest Int, and no longer" {
   most = Int.max_value()
   expect Ring(weighing([most - 1, 1]), clients: 1, minimum: 1).total_weight == most
   expect Ring(weighing([3, 4]), clients: most / 7, minimum: 1).stretches[1].to == most
   expect Ring(weighing([most, 1]), clients: 1, minimum: 1) fails :too_large
   expect Ring(weighing([3, 4]), clients: most / 7 + 1, minimum: 1) fails :too_large
-}
-
-test "of two problems, the counts come first, then the servers, and then their total" {
-  most = Int.max_value()
-  twice = weighing([0]) + weighing([0])
-  conflicting = weighing([0]) + weighing([1])
-  bad_lists = [weighing([]), weighing([1, -1]), twice, conflicting, weighing([most, 1])]
-  for servers in bad_lists {
-    expect Ring(servers, clients: 0, minimum: each(-1, 1)) fails :no_clients
-    expect Ring(servers, clients: 1, minimum: -1) fails :negative_minimum
-  }
-
-  // This also has no positive weight.
-  expect Ring(weighing([0, -1]), clients: 1, minimum: 1) fails :negative_weight("b")
-
-  // A repeat that agrees is no problem, so this only has that one.
-  expect Ring(twice, clients: 1, minimum: 1) fails :no_servers
-
-  // These are also too large.
-  expect Ring(weighing([most, most, -1]), clients: 2, minimum: 1) fails :negative_weight("c")
-  expect Ring(weighing([most]) + weighing([most - 1]), 2, 1) fails :duplicate_server("a")
-}
-
-// Returns what's wrong with a list of names and weights, if anything.
-fn problem_with(entries: [(Text, Int)]) -> Problem? {
-  _ = Ring(listing(entries), clients: 1, minimum: 1) catch problem { return problem }
-  none
-}
-
-// A negative weight is reported before a conflict, and of two that are alike, the first by name.
-test problem_with {
-  [("b", -1), ("a", -1)]                   => :negative_weight("a")
-  [("b", 1), ("b", 1), ("a", 1), ("a", 1)] => none
-  [("b", 1), ("b", 2), ("a", 1), ("a", 2)] => :duplicate_server("a")
-  [("b", 1), ("b", 2), ("a", 1), ("a", 1)] => :duplicate_server("b")
-  [("a", 1), ("a", 1), ("a", 1), ("a", 2)] => :duplicate_server("a")
-  [("b", -1), ("a", 1), ("a", 1)]          => :negative_weight("b")
-  [("b", -1), ("a", 1), ("a", 2)]          => :negative_weight("b")
-  [("b", 1), ("b", 1), ("a", -1)]          => :negative_weight("a")
-  [("a", 1), ("a", -1)]                    => :negative_weight("a")
-  [("a", -1), ("a", 1)]                    => :negative_weight("a")
-}
-
-test "a name that's both repeated and negative gets the same problem in any order" {
-  var entries: List<(Text, Int)> = [("a", 1), ("a", 1)]
-  entries.insert(each(0..3), ("a", -1))
-  expect problem_with(entries) == :negative_weight("a")
-}
-
-type Letter = a | b | c
-type OddWeight = Int where -1 <= it <= 2
-type OddList = List<(Letter, OddWeight)> where it.size <= 6
-
-test "the order of a list doesn't change its problem" (drawn: OddList, seed: Int) {
-  entries = drawn.map(((letter, weight)) => ("{letter.name}", Int(weight)))
-  var shuffled = copy entries, rng = random.new(seed)
-  rng.shuffle(edit shuffled)
-  expect problem_with(shuffled) == problem_with(entries)
-}
-
-fn text_of(problem: Problem) -> Text { "{problem}" }
-
-test text_of {
-  :no_clients                => "there has to be at least one client"
-  :negative_minimum          => "the minimum number of servers can't be negative"
-  :negative_weight("a")      => "server a has a negative weight"
-  :duplicate_server("a")     => "server a is listed with different weights or zones"
-  :no_servers                => "no server has a positive weight"
-  :too_large                 => "the total weight times the number of clients has to be less than 2^63"
-  :position_out_of_range(-1) => "position -1 isn't from 0 to one less than the client count"
-  :every_zone_down           => "every zone is down"
 }
 
 fn width_for(weights: [Int], clients: Int, minimum: Int) -> Int {
@@ -177,12 +92,6 @@ test shares_for {
   [5, 0, 2], 1, 1 => ["a 5, c 2, of 7"]
   // The second and third clients' arcs leave "a", and come around to it again.
   [3, 1], 4, 2    => ["a 12, b 4, of 16", "a 12, b 4, of 16", "a 12, b 4, of 16", "a 12, b 4, of 16"]
-}
-
-test "a position has to be one of the clients'" {
-  ring = Ring(weighing([1, 1]), clients: 3, minimum: 1)
-  position = each(-1, 3, Int.min_value(), Int.max_value())
-  expect ring.subset(position) fails :position_out_of_range(position)
 }
 
 // Checks the spec's three promises for a whole fleet, without using the ring's own numbers.

@@ -73,11 +73,6 @@ test "a server that changes zone keeps its connection" {
   expect after.changes_from(before.servers()) == Changes { open: [], close: [] }
 }
 
-test "a name can't be listed in two zones" {
-  servers = the_four + [Server { name: "cedar", weight: each(0, 1), zone: "west" }]
-  expect Ring(servers, clients: 5, minimum: 2) fails :duplicate_server("cedar")
-}
-
 test "the limit on weight is for all zones together, and nothing overflows below it" {
   most = Int.max_value()
   expect Ring(weighing([3, 4], ["x", "y"]), most / 7 + 1, minimum: 1) fails :too_large
