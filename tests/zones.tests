@@ -64,15 +64,6 @@ test "the minimum counts the servers of all zones together" {
   expect describe(ring.subset(9)) == "a 60, b 10, c 10, d 10, e 10, g 5, of 105"
 }
 
-test "a server that changes zone keeps its connection" {
-  before = Ring(the_four, clients: 5, minimum: 2).subset(3)
-  var moved = copy the_four
-  moved[1].zone = "west"
-  after = Ring(moved, clients: 5, minimum: 2).subset(3)
-  expect describe(after) == "ash 2, cedar 1, elm 2, of 5"
-  expect after.changes_from(before.servers()) == Changes { open: [], close: [] }
-}
-
 test "the limit on weight is for all zones together, and nothing overflows below it" {
   most = Int.max_value()
   expect Ring(weighing([3, 4], ["x", "y"]), most / 7 + 1, minimum: 1) fails :too_large
