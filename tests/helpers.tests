@@ -10,6 +10,27 @@ pub const the_four: List<Server> = [
   Server { name: "elm", zone: "west" },
 ]
 
+// The position counts from 0, so this is the fourth of five clients.
+pub fn fourth_client() -> Subset { Ring(the_four, clients: 5, minimum: 3).subset(3) }
+
+pub const odd_zones: List<Server> = [
+  Server { name: "a" },
+  Server { name: "b", zone: "East" },
+  Server { name: "c", zone: "east" },
+  Server { name: "d", zone: "east" },
+  Server { name: "e", weight: 0, zone: "west" },
+]
+
+pub const three_zones: List<Text> = ["east", "north", "west"]
+
+pub fn three_hundred() -> List<Server> {
+  three_zones.flat_map(zone => List.filled_by(100, i => Server {
+    name: "{zone}-{i}",
+    weight: 100,
+    zone,
+  }))
+}
+
 // Names the servers "a", "b", "c" and so on. Give a zone for each of them, or for none.
 pub fn weighing(weights: [Int], zones: [Text] = []) -> List<Server> {
   List.filled_by(weights.size, i => Server {

@@ -1,8 +1,8 @@
-// Zones and outages, as a user of the package sees them.
-import subsets { Changes, Ring, Server, Subset }
+// Servers in several zones: the clients' shares of each, and what tiny zones do to the minimum.
+import subsets { Ring, Server, Subset }
 import ./helpers {
-  Clients, Minimum, Zone, ZonedWeights, describe, describe_fleet, fleet_of, in_zones, the_four,
-  weighing,
+  Clients, Minimum, ZonedWeights, describe, describe_fleet, fleet_of, in_zones, odd_zones, the_four,
+  three_hundred, three_zones, weighing,
 }
 
 test "a client takes the same slots on every zone's circle" {
@@ -37,14 +37,6 @@ test "a client finds the zone of each of its servers, and of no others" {
   expect ring.subset(0).zone_of(each("", "cedar", "fir")) is none
 }
 
-const odd_zones: List<Server> = [
-  Server { name: "a" },
-  Server { name: "b", zone: "East" },
-  Server { name: "c", zone: "east" },
-  Server { name: "d", zone: "east" },
-  Server { name: "e", weight: 0, zone: "west" },
-]
-
 test "zones are compared byte by byte, the empty one counts, and one of no weight doesn't" {
   expect describe_fleet(Ring(odd_zones, clients: 2, minimum: 1))
     == ["a 1, b 1, c 2, of 4", "a 1, b 1, d 2, of 4"]
@@ -72,16 +64,6 @@ test "the limit on weight is for all zones together, and nothing overflows below
   subset = ring.subset(each(0, most / 14, most / 7 - 1))
   expect subset.servers() == ["a", "b", "c", "d"]
   expect subset.parts_of("a") + subset.parts_of("c") == subset.total_parts / 7 * 3
-}
-
-const three_zones: List<Text> = ["east", "north", "west"]
-
-fn three_hundred() -> List<Server> {
-  three_zones.flat_map(zone => List.filled_by(100, i => Server {
-    name: "{zone}-{i}",
-    weight: 100,
-    zone,
-  }))
 }
 
 test "each of 1,000 clients sends a third to each of three zones" {
@@ -135,95 +117,5 @@ test "raising the minimum by one for each tiny zone gives back the same other se
     expect tiny_count(subset) == tiny
     expect subset.shares.filter(share => not share.server.starts_with("t"))
       == plain.subset(position).shares
-  }
-}
-
-fn fourth_client() -> Subset { Ring(the_four, clients: 5, minimum: 3).subset(3) }
-
-test "without a zone, the other servers keep their parts and their connections" {
-  original = fourth_client()
-  rest = original.without(["west"])
-  expect describe(rest) == "ash 4, cedar 5, of 9"
-  expect rest.servers() == ["ash", "cedar"] and rest.parts_of("elm") == 0
-  expect rest.zone_of("cedar") == "east" and rest.zone_of("elm") is none
-  for part in 0..9 {
-    expect rest.server_at(part) == if part <= 3 { "ash" } else { "cedar" }
-  }
-
-  expect rest.changes_from(original.servers()) == Changes { open: [], close: ["birch", "elm"] }
-  expect describe(original) == "ash 4, birch 2, cedar 5, elm 4, of 15"
-}
-
-test "without a zone, the load is still by weight" {
-  fleet = fleet_of(Ring(the_four, clients: 5, minimum: 3)).map(subset => subset.without(["west"]))
-  expect fleet.sum(subset => subset.parts_of("ash")) == 30
-  expect fleet.sum(subset => subset.parts_of("cedar")) == 15
-}
-
-fn left_without(down: [Text]) -> Text { describe(fourth_client().without(down)) }
-
-test left_without {
-  ["west", "north", "west"] => "ash 4, cedar 5, of 9"
-  []                        => "ash 4, birch 2, cedar 5, elm 4, of 15"
-  ["north"]                 => "ash 4, birch 2, cedar 5, elm 4, of 15"
-}
-
-test "leaving out every zone fails" {
-  expect fourth_client().without(["east", "west"]) fails :every_zone_down
-  rest = fourth_client().without(["east"])
-  expect rest.without(["west"]) fails :every_zone_down
-
-  // West has no weight, so it doesn't remain.
-  expect Ring(odd_zones, 2, 1).subset(0).without(["", "East", "east"]) fails :every_zone_down
-}
-
-test "the empty zone can be left out, even if it's the only one" {
-  expect describe(Ring(odd_zones, 2, 1).subset(0).without(["", "west"])) == "b 1, c 2, of 3"
-
-  subset = Ring([Server { name: "a" }, Server { name: "b" }], clients: 1, minimum: 1).subset(0)
-  expect describe(subset.without(["east"])) == "a 1, b 1, of 2"
-  expect subset.without([""]) fails :every_zone_down
-}
-
-test "when 1,000 clients leave out one of three zones, each other server gets 1/200" {
-  down = three_zones[each(0..3)]
-  fleet = fleet_of(Ring(three_hundred(), 1000, minimum: 10)).map(subset => subset.without([down]))
-  expect fleet.all(subset => subset.shares.size == 8 and subset.total_parts == fleet[0].total_parts)
-  for server in three_hundred() {
-    parts = fleet.sum(subset => subset.parts_of(server.name))
-    expect parts * 200 == if server.zone == down { 0 } else { 1000 * fleet[0].total_parts }
-  }
-}
-
-test "an outage keeps the load exact, and no pick goes to a zone that's down" (
-  drawn: ZonedWeights,
-  clients: Clients,
-  minimum: Minimum,
-  outages: List<Zone>,
-  number: u64,
-) {
-  servers = in_zones(drawn)
-  down = outages.first_items(3).map(zone => "{zone.name}")
-  up = servers.filter(server => not down.has(server.zone))
-  weight = up.sum(server => server.weight)
-  originals = fleet_of(Ring(servers, clients, minimum))
-  if weight == 0 {
-    for subset in originals { expect subset.without(down) fails :every_zone_down }
-    return
-  }
-
-  fleet = originals.map(subset => subset.without(down))
-  whole = fleet[0].total_parts
-  for position, subset in fleet {
-    expect subset.total_parts == whole and up.any(server => server.name == subset.pick(number))
-
-    var in_turn = copy originals[position]
-    for zone in reverse down { in_turn = in_turn.without([zone]) }
-    expect describe(in_turn) == describe(subset)
-  }
-
-  for server in servers {
-    parts = fleet.sum(subset => subset.parts_of(server.name))
-    expect parts * weight == if up.has(server) { server.weight * clients * whole } else { 0 }
   }
 }
