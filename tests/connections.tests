@@ -1,6 +1,8 @@
 // The connections to open and to close when a subset changes.
 import subsets { Changes, Ring, Server }
-import ./helpers { Clients, Minimum, Weights, describe, in_one_zone, the_four, weighing }
+import ./helpers {
+  Clients, Minimum, Weights, describe, fourth_client, in_one_zone, the_four, weighing,
+}
 
 test "a resize opens and closes only what differs" {
   before = Ring(weighing([1, 1, 1, 1]), clients: 4, minimum: 2).subset(2)
@@ -57,4 +59,16 @@ test "following the changes tracks any run of resizes" (fleets: List<(Weights, C
     for name in changes.close { expect connected.swap_remove(name) }
     expect connected == Set.of(subset.servers())
   }
+}
+
+test "connections are opened in order of name across zones, and closed in the order given" {
+  expect fourth_client().changes_from(["oak", "cedar", "fir", "oak"])
+    == Changes { open: ["ash", "birch", "elm"], close: ["oak", "fir"] }
+}
+
+test "when a zone returns, the original subset opens just that zone's connections" {
+  original = fourth_client()
+  connected = original.without(["west"]).servers()
+  expect connected == ["ash", "cedar"]
+  expect original.changes_from(connected) == Changes { open: ["birch", "elm"], close: [] }
 }

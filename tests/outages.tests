@@ -2,7 +2,7 @@
 import subsets { Changes, Ring, Server }
 import ./helpers {
   Clients, Minimum, Zone, ZonedWeights, describe, fleet_of, fourth_client, in_zones, odd_zones,
-  the_four, three_hundred, three_zones,
+  the_four, three_hundred, three_zones, weighing,
 }
 
 test "without a zone, the other servers keep their parts and their connections" {
@@ -31,6 +31,46 @@ test left_without {
   ["west", "north", "west"] => "ash 4, cedar 5, of 9"
   []                        => "ash 4, birch 2, cedar 5, elm 4, of 15"
   ["north"]                 => "ash 4, birch 2, cedar 5, elm 4, of 15"
+  ["West"]                  => "ash 4, birch 2, cedar 5, elm 4, of 15"
+  ["birch"]                 => "ash 4, birch 2, cedar 5, elm 4, of 15"
+}
+
+test "an outage can leave one server, which keeps its zone and gets every pick" {
+  rest = Ring(the_four, clients: 5, minimum: 2).subset(0).without(["east"])
+  expect describe(rest) == "birch 2, of 2" and rest.zone_of("birch") == "west"
+  expect rest.pick(0) == "birch" and rest.pick(u64.max_value()) == "birch"
+
+  again = rest.without(["east"])
+  expect describe(again) == "birch 2, of 2" and again.zone_of("birch") == "west"
+  expect rest.without(["west"]) fails :every_zone_down
+}
+
+test "leaving out a zone of no weight changes nothing, and it doesn't remain without the other" {
+  original = Ring(weighing([1, 3, 0], ["east", "east", "west"]), clients: 2, minimum: 2).subset(1)
+  for subset in [original, original.without(["west"])] {
+    expect describe(subset) == "a 2, b 6, of 8"
+    expect subset.zone_of("a") == "east" and subset.zone_of("b") == "east"
+    expect subset.zone_of("c") is none
+    expect subset.without(["east"]) fails :every_zone_down
+  }
+}
+
+test "each of 200 servers is found by name, unless its zone is left out" {
+  servers = List.filled_by(200, i => {
+    Server { name: "s{i}", weight: i + 1, zone: if i % 2 == 0 { "east" } else { "west" } }
+  })
+
+  original = Ring(servers, clients: 1, minimum: 1).subset(0)
+  rest = original.without(["west"])
+  expect original.total_parts == 20_100 and rest.total_parts == 10_000
+  for server in servers {
+    expect original.parts_of(server.name) == server.weight
+    if server.zone == "east" {
+      expect rest.parts_of(server.name) == server.weight and rest.zone_of(server.name) == "east"
+    } else {
+      expect rest.parts_of(server.name) == 0 and rest.zone_of(server.name) is none
+    }
+  }
 }
 
 test "leaving out every zone fails" {

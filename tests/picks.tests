@@ -1,7 +1,7 @@
 // Picking a server for each request.
 import random
 import subsets { Ring, Server, Subset }
-import ./helpers { Clients, Minimum, Weights, in_one_zone, weighing }
+import ./helpers { Clients, Minimum, Weights, fourth_client, in_one_zone, weighing }
 
 test "each server is at as many parts as it has" (
   drawn: Weights,
@@ -15,6 +15,17 @@ test "each server is at as many parts as it has" (
     for part in 0..subset.total_parts { tally.increment(subset.server_at(part)) }
     expect tally == Map.of(subset.shares, share => (share.server, share.parts))
   }
+}
+
+test "a number always gives the same pick, before an outage and after" {
+  numbers: List<u64> = [0, 1, 2, 3, 4, 5, u64.max_value()]
+  original = fourth_client()
+  expect numbers.map(number => "{original.pick(number)}")
+    == ["ash", "cedar", "ash", "elm", "cedar", "ash", "birch"]
+
+  rest = original.without(["west"])
+  expect numbers.map(number => "{rest.pick(number)}")
+    == ["ash", "cedar", "ash", "cedar", "cedar", "ash", "ash"]
 }
 
 test "evenly spread random numbers load the servers by weight" {

@@ -56,6 +56,13 @@ test "the minimum counts the servers of all zones together" {
   expect describe(ring.subset(9)) == "a 60, b 10, c 10, d 10, e 10, g 5, of 105"
 }
 
+test "the largest minimum gives the same arcs as a minimum of all the servers" {
+  ring = Ring(the_four, clients: 5, minimum: each(4, Int.max_value()))
+  expect ring.width == 4
+  expect describe(ring.subset(0)) == "ash 10, birch 5, cedar 2, elm 3, of 20"
+  expect describe(ring.subset(4)) == "ash 9, birch 5, cedar 3, elm 3, of 20"
+}
+
 test "the limit on weight is for all zones together, and nothing overflows below it" {
   most = Int.max_value()
   expect Ring(weighing([3, 4], ["x", "y"]), most / 7 + 1, minimum: 1) fails :too_large
