@@ -1,35 +1,7 @@
-// What an arc holds, in terms of just the list that a caller passes in, which may be in any order.
-// These definitions are never compiled. They share nothing with the code or with a ring's
+// What an arc holds, in terms of just the `first_entries` of a caller's list, which may be in any
+// order. These definitions are never compiled. They share nothing with the code or with a ring's
 // stretches, so that proved.stet can check the one against the other.
 part of subsets
-
-// The list without any entry whose name came earlier. The other definitions here are given this.
-pub spec fn first_entries(servers: [Server]) -> List<Server> {
-  decreases servers.size
-  claim has_each_name_of(result, servers) and has_distinct_names(result)
-  claim if has_distinct_names(servers) { result == servers }
-
-  last = servers.last() else return []
-  earlier = servers[..servers.size - 1]
-  if earlier.any(server => server.name == last.name) {
-    first_entries(earlier)
-  } else {
-    first_entries(earlier) + [last]
-  }
-}
-
-// Whether `kept` has only entries of the list, and at least one for each of its names.
-pub spec fn has_each_name_of(kept: [Server], servers: [Server]) -> Bool {
-  (every server in kept { servers.has(server) }) and every server in servers {
-    any each in kept { each.name == server.name }
-  }
-}
-
-pub spec fn has_distinct_names(servers: [Server]) -> Bool {
-  every i in 0..servers.size {
-    every j in 0..i { servers[j].name != servers[i].name }
-  }
-}
 
 // How much of a server's stretch is in the arc of `width` slots that starts at slot `position` of
 // its zone's circle.
