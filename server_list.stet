@@ -6,11 +6,12 @@ part of subsets
 fn active_servers(servers: [Server]) -> List<Server> fails Problem {
   spec counted = first_entries(servers)
 
-  claim succeeds == is_consistent(servers)
+  claim succeeds == has_no_bad_server(servers)
   claim if fails problem { blames_first_bad_server(problem, servers) }
-  claim if succeeds { is_in_name_order(result) and are_active_of(result, servers) }
+  claim if succeeds { is_sorted_by_name(result) and has_distinct_names(result) }
+  claim if succeeds { are_active_of(result, servers) }
   claim if succeeds {
-    is_well_formed(counted) and is_permutation(result, counted.filter(server => server.weight > 0))
+    is_permutation(result, counted.filter(server => server.weight > 0))
   }
 
   claim if succeeds { result.size == counted.count(server => server.weight > 0) }
@@ -20,8 +21,8 @@ fn active_servers(servers: [Server]) -> List<Server> fails Problem {
 
   var sorted = servers.sorted_by(server => server.name[..]), has_repeats = false
   for i, server in sorted {
-    invariant every j in 0..i { sorted[j].weight >= 0 }
-    invariant has_repeats or is_in_name_order(sorted[..i])
+    invariant has_no_negative_weight(sorted[..i])
+    invariant has_repeats or has_distinct_names(sorted[..i])
 
     if server.weight < 0 { fail :negative_weight(server.name) }
     if i > 0 and sorted[i - 1].name == server.name { has_repeats = true }
@@ -33,10 +34,12 @@ fn active_servers(servers: [Server]) -> List<Server> fails Problem {
     sorted.dedup_by(server => server.name[..])
   }
 
-  prove is_consistent(servers)
-  prove is_in_name_order(sorted) and has_each_name_of(sorted, servers)
+  prove has_no_bad_server(servers)
+  prove is_sorted_by_name(sorted)
+    and has_distinct_names(sorted)
+    and has_each_name_of(sorted, servers)
   sorted.retain(server => server.weight > 0)
-  prove is_in_name_order(sorted) and are_active_of(sorted, servers)
+  prove is_sorted_by_name(sorted) and has_distinct_names(sorted) and are_active_of(sorted, servers)
   proof active_are_first_entries(sorted, servers)
   sorted
 }
@@ -44,8 +47,8 @@ fn active_servers(servers: [Server]) -> List<Server> fails Problem {
 // If a name's entries differed, keeping the first would give another ring to a client that heard of
 // them in another order. The zone of a server of weight 0 is never used, so that may differ.
 fn refuse_conflicts(sorted: [Server]) fails Problem {
-  proved require is_sorted_by_name(sorted), every server in sorted { server.weight >= 0 }
-  claim succeeds == is_consistent(sorted)
+  proved require is_sorted_by_name(sorted), has_no_negative_weight(sorted)
+  claim succeeds == has_no_bad_server(sorted)
   claim if fails problem { blames_first_bad_server(problem, sorted) }
 
   for i in 1..sorted.size {
@@ -80,14 +83,18 @@ pub spec fn is_acceptable(servers: [Server], clients: Int, minimum: Int) -> Bool
   weight = first_entries(servers).sum(server => server.weight)
   clients >= 1
     and minimum >= 0
-    and is_consistent(servers)
+    and has_no_bad_server(servers)
     and 1 <= weight
     and weight * clients <= Int.max_value()
 }
 
-// No weight is negative, and no two entries conflict.
-pub spec fn is_consistent(servers: [Server]) -> Bool {
-  every server in servers { server.weight >= 0 and not has_conflict(servers, server) }
+// A server is bad if it has a negative weight, or its entries conflict.
+pub spec fn has_no_bad_server(servers: [Server]) -> Bool {
+  has_no_negative_weight(servers) and every server in servers { not has_conflict(servers, server) }
+}
+
+pub spec fn has_no_negative_weight(servers: [Server]) -> Bool {
+  every server in servers { server.weight >= 0 }
 }
 
 pub spec fn has_conflict(servers: [Server], server: Server) -> Bool {
@@ -99,20 +106,13 @@ pub spec fn are_in_conflict(one: Server, other: Server) -> Bool {
   one.name == other.name and one != other and (one.weight > 0 or other.weight > 0)
 }
 
-// No weight is negative, and no name is listed twice.
-pub spec fn is_well_formed(servers: [Server]) -> Bool {
-  every i, server in servers {
-    server.weight >= 0 and every j in 0..i { servers[j].name != server.name }
-  }
-}
-
 // Whether this is the problem to report for a list of servers.
 pub spec fn is_first_problem(problem: Problem, servers: [Server], clients: Int) -> Bool {
   weight = first_entries(servers).sum(server => server.weight)
   match problem {
-    :no_servers => is_consistent(servers) and weight == 0
-    :too_large => is_consistent(servers) and weight * clients > Int.max_value()
-    else => not is_consistent(servers) and blames_first_bad_server(problem, servers)
+    :no_servers => has_no_bad_server(servers) and weight == 0
+    :too_large => has_no_bad_server(servers) and weight * clients > Int.max_value()
+    else => blames_first_bad_server(problem, servers)
   }
 }
 
@@ -120,28 +120,16 @@ pub spec fn is_first_problem(problem: Problem, servers: [Server], clients: Int) 
 // none, the first whose entries conflict.
 pub spec fn blames_first_bad_server(problem: Problem, servers: [Server]) -> Bool {
   match problem {
-    :negative_weight(name) => is_negative(servers, name)
-      and every server in servers { server.weight >= 0 or name <= server.name }
-    :duplicate_server(name) => is_repeated(servers, name)
-      and (every server in servers { server.weight >= 0 })
-      and (any server in servers { server.name == name and has_conflict(servers, server) })
-      and are_good_before(servers, name)
+    :negative_weight(name) => is_least_name_where(servers, name, server => server.weight < 0)
+    :duplicate_server(name) => has_no_negative_weight(servers)
+      and is_least_name_where(servers, name, server => has_conflict(servers, server))
     else => false
   }
 }
 
-pub spec fn is_negative(servers: [Server], name: Str) -> Bool {
-  any server in servers { server.name == name and server.weight < 0 }
-}
-
-pub spec fn is_repeated(servers: [Server], name: Str) -> Bool {
-  servers.count(server => server.name == name) > 1
-}
-
-pub spec fn are_good_before(servers: [Server], name: Str) -> Bool {
-  every server in servers {
-    if server.name < name { server.weight >= 0 and not has_conflict(servers, server) }
-  }
+pub spec fn is_least_name_where(servers: [Server], name: Str, is_bad: fn(Server) -> Bool) -> Bool {
+  (any server in servers { server.name == name and is_bad(server) })
+    and every server in servers { name <= server.name or not is_bad(server) }
 }
 
 // The list without any entry whose name came earlier.
@@ -172,20 +160,15 @@ pub spec fn has_distinct_names(servers: [Server]) -> Bool {
   }
 }
 
-// Whether `active` has just those of the servers whose weight is positive.
-pub spec fn are_active_of(active: [Server], servers: [Server]) -> Bool {
-  (every server in active { server.weight > 0 and servers.has(server) })
-    and every server in servers { server.weight <= 0 or active.has(server) }
-}
-
-spec fn is_in_name_order(servers: [Server]) -> Bool {
-  every i in 0..servers.size {
-    every j in 0..i { servers[j].name < servers[i].name }
-  }
-}
-
+// A name may be repeated, unless `has_distinct_names` holds too.
 spec fn is_sorted_by_name(servers: [Server]) -> Bool {
   every i in 0..servers.size {
     every j in 0..i { servers[j].name <= servers[i].name }
   }
+}
+
+// Whether `active` has just those of the servers whose weight is positive.
+pub spec fn are_active_of(active: [Server], servers: [Server]) -> Bool {
+  (every server in active { server.weight > 0 and servers.has(server) })
+    and every server in servers { server.weight <= 0 or active.has(server) }
 }

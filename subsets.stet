@@ -62,7 +62,8 @@ pub type Ring {
   stretches: List<Stretch>,
   is_one_zone: Bool,
 }
-  claim is_in_name_order(@servers) and every server in @servers { server.weight > 0 }
+  claim is_sorted_by_name(@servers) and has_distinct_names(@servers)
+  claim every server in @servers { server.weight > 0 }
   claim @clients >= 1 and @total_weight >= 1 and @total_weight * @clients <= Int.max_value()
   claim @total_weight == @servers.sum(server => server.weight)
   claim are_stretches_of(@stretches, @servers, @clients)
@@ -203,5 +204,7 @@ pub spec fn Ring.servers_in_reach(self, position: Int) -> Int {
 
 // Whether the ring has just the servers of this list that take traffic.
 pub spec fn Ring.is_made_from(self, servers: [Server]) -> Bool {
-  is_well_formed(servers) and is_permutation(@servers, servers.filter(server => server.weight > 0))
+  has_no_negative_weight(servers)
+    and has_distinct_names(servers)
+    and is_permutation(@servers, servers.filter(server => server.weight > 0))
 }

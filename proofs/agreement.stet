@@ -30,9 +30,9 @@ pub proof fn repeats_are_ignored(a: [Server], b: [Server], clients: Int, minimum
     if Ring.new(b, clients, minimum) returns other { identical(one, other) }
   }
 
-  prove is_consistent(a) == is_consistent(b)
+  prove has_no_bad_server(a) == has_no_bad_server(b)
 
-  if is_consistent(a) { same_total_weight(a, b) }
+  if has_no_bad_server(a) { same_total_weight(a, b) }
   listing_again_adds_nothing(a, b, clients, minimum)
 }
 
@@ -53,7 +53,7 @@ pub proof fn listing_again_adds_nothing(
     if Ring.new(longer, clients, minimum) returns other { identical(one, other) }
   }
 
-  if is_consistent(longer) { same_total_weight(servers, longer) }
+  if has_no_bad_server(longer) { same_total_weight(servers, longer) }
   if Ring.new(servers, clients, minimum) returns one {
     if Ring.new(longer, clients, minimum) returns other {
       prove are_active_of(other.servers, servers)
@@ -64,8 +64,8 @@ pub proof fn listing_again_adds_nothing(
 }
 
 proof fn same_total_weight(servers: [Server], longer: [Server]) {
-  require has_each_name_of(servers, longer), is_consistent(longer)
-  claim is_consistent(servers)
+  require has_each_name_of(servers, longer), has_no_bad_server(longer)
+  claim has_no_bad_server(servers)
   claim first_entries(servers).sum(server => server.weight)
     == first_entries(longer).sum(server => server.weight)
 

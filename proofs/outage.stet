@@ -119,7 +119,7 @@ pub proof fn Ring.outage_leaves(
 
 // The parts can be added up by share or by server.
 proof fn parts_by_server(shares: [Share], servers: [Server]) {
-  require is_in_name_order(servers)
+  require is_sorted_by_name(servers) and has_distinct_names(servers)
   require every share in shares {
     any server in servers { server.name == share.server }
   }

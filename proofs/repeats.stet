@@ -5,18 +5,18 @@ proof fn dedup_leaves_each_name(sorted: [Server]) {
   require is_sorted_by_name(sorted)
 
   spec kept = sorted.deduped_by(server => server.name[..])
-  claim is_in_name_order(kept) and has_each_name_of(kept, sorted)
+  claim is_sorted_by_name(kept) and has_distinct_names(kept) and has_each_name_of(kept, sorted)
 
   if sorted.size > 0 { dedup_leaves_each_name(sorted[..sorted.size - 1]) }
 }
 
 // With no conflicts, an entry that takes traffic equals the first for its name.
 proof fn active_are_first_entries(active: [Server], servers: [Server]) {
-  require is_consistent(servers), has_distinct_names(active), are_active_of(active, servers)
+  require has_no_bad_server(servers), has_distinct_names(active), are_active_of(active, servers)
 
   spec counted = first_entries(servers)
   spec positive = counted.filter(server => server.weight > 0)
-  claim is_well_formed(counted) and is_permutation(active, positive)
+  claim has_no_negative_weight(counted) and is_permutation(active, positive)
 
   prove are_active_of(active, counted)
   prove every server in active + positive {
