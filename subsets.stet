@@ -11,6 +11,8 @@ part arcs, layout, server_list, traffic, width
 part proofs/agreement, proofs/balance, proofs/circles, proofs/few
 part proofs/layout, proofs/outage, proofs/picks, proofs/reach, proofs/repeats
 
+import ./zone_list { ZoneList }
+
 // A client that crashed on an odd server list would take the whole fleet with it.
 must not panic
 
@@ -155,17 +157,16 @@ pub fn Ring.subset(self, position: Int) -> Subset fails Problem {
   end = position + min(@width, @clients - position)
   wrapped_end = @width - (end - position)
 
-  var shares = List<Share>(), zones = List<Text>()
+  var shares = List<Share>(), zones = ZoneList(@is_one_zone)
   for i, stretch in @stretches {
     invariant are_distinct_shares(shares)
     invariant shares.sum(share => share.parts)
       == @stretches[..i].sum(each => arc_length(each, @clients, position, @width))
-    invariant zones.size == if @is_one_zone { min(shares.size, 1) } else { shares.size }
+    invariant zones.items.size == shares.size
     invariant shares.size == servers_reached(@stretches[..i], @clients, position, @width)
     invariant every k, share in shares {
       any j in 0..i {
-        @servers[j].name == share.server
-          and @servers[j].zone == zones[if @is_one_zone { 0 } else { k }]
+        @servers[j].name == share.server and @servers[j].zone == zones.items[k]
       }
     }
 
@@ -180,7 +181,7 @@ pub fn Ring.subset(self, position: Int) -> Subset fails Problem {
       parts = stretch.overlap(position, end) + stretch.overlap(0, wrapped_end)
       prove parts == @length_in_arc(i, position) and parts > 0
       shares.push(Share { server: @servers[i].name, parts })
-      if zones.is_empty() or not @is_one_zone { zones.push(@servers[i].zone) }
+      zones.push(@servers[i].zone)
     }
   }
 

@@ -13,19 +13,19 @@ pub type Subset {
   pub readonly total_parts: Int,
   // The running totals of the parts, for a binary search.
   ends: List<Int>,
-  // The zone of each share, or just one for all of them, which saves a ring of one zone the copies.
-  zones: List<Text>,
+  // The zone of each share.
+  zones: ZoneList,
 }
   // The fractions add up to exactly one.
   claim @total_parts >= 1 and @shares.sum(share => share.parts) == @total_parts
   claim are_distinct_shares(@shares)
   claim are_running_totals(@ends, @shares)
-  claim @zones.size == 1 or @zones.size == @shares.size
+  claim @zones.items.size == @shares.size
 
-fn subset_of(take shares: List<Share>, take zones: List<Text>) -> Subset {
+fn subset_of(take shares: List<Share>, take zones: ZoneList) -> Subset {
   proved require are_distinct_shares(shares)
   proved require 1 <= shares.sum(share => share.parts) <= Int.max_value()
-  proved require zones.size == 1 or zones.size == shares.size
+  proved require zones.items.size == shares.size
   claim result.shares == old shares and result.zones == old zones
 
   var total_parts = 0, ends = List<Int>()
@@ -70,7 +70,7 @@ pub fn Subset.zone_of(self, server: Str) -> Str? {
   claim (result is not none) == @includes(server)
   claim if result is some(zone) { @has_in_zone(server, zone) }
 
-  @zone_at(try @index_of(server))
+  @zones.at(try @index_of(server))
 }
 
 // Returns where a server is in `shares`, by a binary search.
@@ -78,12 +78,6 @@ fn Subset.index_of(self, server: Str) -> Int? {
   at = @shares.partition_point(share => share.server < server)
   if at == @shares.size or @shares[at].server != server { return none }
   at
-}
-
-fn Subset.zone_at(self, i: Int) -> Str {
-  proved require 0 <= i < @shares.size
-
-  @zones[if @zones.size == 1 { 0 } else { i }]
 }
 
 // Returns this subset without the zones that are down, given in any order. The other servers keep
@@ -105,13 +99,13 @@ pub fn Subset.without(self, down: [Text]) -> Subset fails Problem {
   }
 
   down_zones = Set.of(down)
-  var shares = List<Share>(), zones = List<Text>()
+  var shares = List<Share>(), zones = ZoneList(@zones.is_one_zone)
   for i, share in @shares {
     invariant shares == @shares[..i].filter(each => not @is_down(each.server, down))
-    invariant zones.size == shares.size
-    invariant every k, kept in shares { @has_in_zone(kept.server, zones[k]) }
+    invariant zones.items.size == shares.size
+    invariant every k, kept in shares { @has_in_zone(kept.server, zones.items[k]) }
 
-    zone = @zone_at(i)
+    zone = @zones.at(i)
     if not down_zones.has(zone) {
       shares.push(share)
       zones.push(zone)
@@ -228,7 +222,7 @@ pub spec fn Subset.includes(self, server: Str) -> Bool {
 }
 
 pub spec fn Subset.has_in_zone(self, server: Str, zone: Str) -> Bool {
-  any i, share in @shares { share.server == server and @zone_at(i) == zone }
+  any i, share in @shares { share.server == server and @zones.items[i] == zone }
 }
 
 // Whether this is one of the subset's servers, and is in one of those zones.

@@ -5,7 +5,7 @@ part of subsets
 // repeats or zones that the subset doesn't have.
 pub proof fn Subset.outages_add_up(self, first: [Text], second: [Text], both: [Text]) {
   require every i in 0..@shares.size {
-    both.has(@zone_at(i)) == (first.has(@zone_at(i)) or second.has(@zone_at(i)))
+    both.has(@zones.items[i]) == (first.has(@zones.items[i]) or second.has(@zones.items[i]))
   }
 
   claim if @without(first) returns rest {
@@ -26,7 +26,7 @@ pub proof fn Subset.outages_add_up(self, first: [Text], second: [Text], both: [T
     @is_down(share.server, both)
       == (@is_down(share.server, first) or @is_down(share.server, second))
   } by {
-    prove @is_down(share.server, both) == both.has(@zone_at(i))
+    prove @is_down(share.server, both) == both.has(@zones.items[i])
   }
 
   if @without(first) returns rest {
