@@ -2,13 +2,13 @@
 part of subsets
 
 // Where a server lies on its zone's circle, and the length of a client's slot on that circle.
-data Stretch { from: Int, to: Int, slot: Int } where 0 <= from < to and slot >= 1
+data Stretch { from: Int, to: Int, slot_length: Int } where 0 <= from < to and slot_length >= 1
 
 // The first slot that has some of the stretch.
-fn Stretch.first_slot(self) -> Int { @from / @slot }
+fn Stretch.first_slot(self) -> Int { @from / @slot_length }
 
 // The first slot that lies wholly past the stretch.
-fn Stretch.end_slot(self) -> Int { @to.ceil_div(@slot) }
+fn Stretch.end_slot(self) -> Int { @to.ceil_div(@slot_length) }
 
 // Lays each zone's servers end to end on that zone's circle.
 fn lay_on_circles(servers: [Server], clients: Int) -> List<Stretch> {
@@ -36,7 +36,7 @@ fn lay_on_circles(servers: [Server], clients: Int) -> List<Stretch> {
     proof weight_in_grows(servers, server.zone, i)
     from = laid.get(server.zone) else 0
     to = from + server.weight * clients
-    stretches.push(Stretch { from, to, slot: weights[server.zone] })
+    stretches.push(Stretch { from, to, slot_length: weights[server.zone] })
     laid[server.zone] = to
   }
 
@@ -61,7 +61,7 @@ fn lay_on_one_circle(servers: [Server], clients: Int, total_weight: Int) -> List
     proof weight_in_grows(servers, server.zone, i)
     prove weight_in(servers, server.zone) == total_weight
     to = from + server.weight * clients
-    stretches.push(Stretch { from, to, slot: total_weight })
+    stretches.push(Stretch { from, to, slot_length: total_weight })
     from = to
   }
 
@@ -71,16 +71,16 @@ fn lay_on_one_circle(servers: [Server], clients: Int, total_weight: Int) -> List
 // Whether any of the stretch is in the slots from `start` up to `end`. Most of a large ring is
 // outside an arc, and this is quicker than working out each overlap.
 fn Stretch.meets(self, start: Int, end: Int) -> Bool {
-  proved require 0 <= start <= end and end * @slot <= Int.max_value()
+  proved require 0 <= start <= end and end * @slot_length <= Int.max_value()
 
-  @from < end * @slot and start * @slot < @to
+  @from < end * @slot_length and start * @slot_length < @to
 }
 
 // Returns how much of the stretch is in the slots from `start` up to `end`.
 fn Stretch.overlap(self, start: Int, end: Int) -> Int {
-  proved require 0 <= start <= end and end * @slot <= Int.max_value()
+  proved require 0 <= start <= end and end * @slot_length <= Int.max_value()
 
-  max(min(@to, end * @slot) - max(@from, start * @slot), 0)
+  max(min(@to, end * @slot_length) - max(@from, start * @slot_length), 0)
 }
 
 // The claims are written in terms of these definitions, which are never compiled.
@@ -102,15 +102,15 @@ spec fn are_stretches_of(stretches: [Stretch], servers: [Server], clients: Int) 
 spec fn is_stretch_of(stretch: Stretch, servers: [Server], i: Int, clients: Int) -> Bool {
   require 0 <= i < servers.size
 
-  stretch.slot == weight_in(servers, servers[i].zone)
+  stretch.slot_length == weight_in(servers, servers[i].zone)
     and stretch.from == weight_in(servers[..i], servers[i].zone) * clients
     and stretch.to == stretch.from + servers[i].weight * clients
 }
 
 // No stretch passes the end of its circle, and some stretch gets there.
 spec fn fill_circles(stretches: [Stretch], clients: Int) -> Bool {
-  (every stretch in stretches { stretch.to <= stretch.slot * clients })
-    and any stretch in stretches { stretch.to == stretch.slot * clients }
+  (every stretch in stretches { stretch.to <= stretch.slot_length * clients })
+    and any stretch in stretches { stretch.to == stretch.slot_length * clients }
 }
 
 // How much of a stretch is in the arc of `width` slots that starts at `position`.
@@ -121,8 +121,8 @@ spec fn arc_length(stretch: Stretch, clients: Int, position: Int, width: Int) ->
 // How much of a stretch is in the first few slots of a walk that goes twice around the circle.
 spec fn length_before(stretch: Stretch, clients: Int, slots: Int) -> Int {
   length = stretch.to - stretch.from
-  first_lap = slots * stretch.slot - stretch.from
-  second_lap = first_lap - clients * stretch.slot
+  first_lap = slots * stretch.slot_length - stretch.from
+  second_lap = first_lap - clients * stretch.slot_length
   min(max(first_lap, 0), length) + min(max(second_lap, 0), length)
 }
 
@@ -130,9 +130,9 @@ spec fn servers_reached(stretches: [Stretch], clients: Int, position: Int, width
   stretches.count(stretch => arc_length(stretch, clients, position, width) > 0)
 }
 
-// Whether arcs of this width give every client at least `reach` servers.
-spec fn all_reach(stretches: [Stretch], clients: Int, width: Int, reach: Int) -> Bool {
+// Whether arcs of this width give every client at least `minimum` servers.
+spec fn is_wide_enough(stretches: [Stretch], clients: Int, width: Int, minimum: Int) -> Bool {
   every position in 0..clients {
-    servers_reached(stretches, clients, position, width) >= reach
+    servers_reached(stretches, clients, position, width) >= minimum
   }
 }

@@ -12,14 +12,14 @@ pub spec fn parts_in_arc(
   position: Int,
   server: Server,
 ) -> Int {
-  slot = zone_weight(servers, server.zone)
-  start = position * slot
-  end = (position + width) * slot
+  slot_length = zone_weight(servers, server.zone)
+  start = position * slot_length
+  end = (position + width) * slot_length
   from = weight_before_in_zone(servers, server) * clients
   to = from + server.weight * clients
 
   // An arc that passes the end of the circle meets the servers again, one lap on.
-  lap = slot * clients
+  lap = slot_length * clients
   max(min(to, end) - max(from, start), 0) + max(min(to + lap, end) - max(from + lap, start), 0)
 }
 

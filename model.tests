@@ -16,8 +16,10 @@ pub fn cells_in_arc(
       if zones[server] == zone { circle.grow_by(weight * clients, server) }
     }
 
-    slot = circle.size / clients
-    for step in 0..width * slot { cells[circle[(position * slot + step) % circle.size]] += 1 }
+    slot_length = circle.size / clients
+    for step in 0..width * slot_length {
+      cells[circle[(position * slot_length + step) % circle.size]] += 1
+    }
   }
 
   cells

@@ -7,7 +7,7 @@ import ./subsets {
 
 // Works out every client's subset. The claims only speak of what went in and what came out.
 pub fn fleet(servers: [Server], clients: Int, minimum: Int) -> List<Subset> {
-  spec counted = first_entries(servers)
+  spec distinct = first_entries(servers)
 
   // Every client gets a subset, unless the input is one that README.md says is refused.
   claim terminates
@@ -26,7 +26,7 @@ pub fn fleet(servers: [Server], clients: Int, minimum: Int) -> List<Subset> {
   // A subset's servers are all different, so this counts servers.
   claim if succeeds {
     every subset in result {
-      subset.shares.size >= min(minimum, counted.count(server => server.weight > 0))
+      subset.shares.size >= min(minimum, distinct.count(server => server.weight > 0))
     }
   }
 
@@ -38,7 +38,7 @@ pub fn fleet(servers: [Server], clients: Int, minimum: Int) -> List<Subset> {
   // A server's parts are to all the parts as its weight is to all the weight.
   claim if succeeds {
     every server in servers {
-      result.sum(subset => parts_in(subset.shares, server.name)) * counted.sum(each => each.weight)
+      result.sum(subset => parts_in(subset.shares, server.name)) * distinct.sum(each => each.weight)
         == server.weight * clients * result[0].total_parts
     }
   }
@@ -86,10 +86,10 @@ pub fn fleet_in_outage(
   minimum: Int,
   down: [Text],
 ) -> List<Subset> {
-  spec counted = first_entries(servers)
+  spec distinct = first_entries(servers)
 
   // No client is left with nowhere to send while any zone that has weight is up.
-  claim succeeds == (is_acceptable(servers, clients, minimum) and weight_left(counted, down) > 0)
+  claim succeeds == (is_acceptable(servers, clients, minimum) and weight_left(distinct, down) > 0)
   claim if succeeds { result.size == clients }
 
   // Nothing goes to a zone that's down, whatever the random number.
@@ -118,7 +118,7 @@ pub fn fleet_in_outage(
 
   claim if succeeds {
     every server in servers {
-      result.sum(subset => parts_in(subset.shares, server.name)) * weight_left(counted, down)
+      result.sum(subset => parts_in(subset.shares, server.name)) * weight_left(distinct, down)
         == if down.has(server.zone) { 0 } else { server.weight * clients * result[0].total_parts }
     }
   }
@@ -126,9 +126,9 @@ pub fn fleet_in_outage(
   ring = Ring(servers, clients, minimum)
   var all = List<Subset>()
   for position in 0..clients {
-    invariant all.size == position and (position == 0 or weight_left(counted, down) > 0)
+    invariant all.size == position and (position == 0 or weight_left(distinct, down) > 0)
     invariant every subset in all {
-      subset.total_parts == ring.width * weight_left(counted, down)
+      subset.total_parts == ring.width * weight_left(distinct, down)
     }
 
     invariant every i, server in ring.servers {
@@ -143,7 +143,7 @@ pub fn fleet_in_outage(
     }
 
     whole = ring.subset(position)
-    proof ring.outage_leaves(counted, whole, position, down)
+    proof ring.outage_leaves(distinct, whole, position, down)
     next = whole.without(down)
     all.push(next)
   }
@@ -166,9 +166,9 @@ pub fn fleet_in_outage(
 
 // What one client does. These claims, too, only speak of what went in and what came out.
 pub fn one_client(servers: [Server], clients: Int, minimum: Int, position: Int) -> Subset {
-  spec counted = first_entries(servers)
-  spec weight = counted.sum(server => server.weight)
-  spec wanted = min(minimum, counted.count(server => server.weight > 0))
+  spec distinct = first_entries(servers)
+  spec weight = distinct.sum(server => server.weight)
+  spec capped_minimum = min(minimum, distinct.count(server => server.weight > 0))
 
   claim succeeds == (is_acceptable(servers, clients, minimum) and 0 <= position < clients)
 
@@ -176,21 +176,21 @@ pub fn one_client(servers: [Server], clients: Int, minimum: Int, position: Int) 
   claim if succeeds {
     result.total_parts % weight == 0
       and result.shares.size
-        == servers_in_arc(counted, clients, result.total_parts / weight, position)
+        == servers_in_arc(distinct, clients, result.total_parts / weight, position)
       and every server in servers {
         parts_in(result.shares, server.name)
-          == parts_in_arc(counted, clients, result.total_parts / weight, position, server)
+          == parts_in_arc(distinct, clients, result.total_parts / weight, position, server)
       }
   }
 
   // It sends each zone exactly that zone's share of the weight.
   claim if succeeds {
     every zone: Text {
-      counted.sum(server => if server.zone == zone {
+      distinct.sum(server => if server.zone == zone {
         parts_in(result.shares, server.name)
       } else {
         0
-      }) * weight == zone_weight(counted, zone) * result.total_parts
+      }) * weight == zone_weight(distinct, zone) * result.total_parts
     }
   }
 
@@ -208,13 +208,15 @@ pub fn one_client(servers: [Server], clients: Int, minimum: Int, position: Int) 
   // With arcs of any fewer slots, some client would have too few servers.
   claim if succeeds {
     every narrower in 1..result.total_parts / weight {
-      any other in 0..clients { servers_in_arc(counted, clients, narrower, other) < wanted }
+      any other in 0..clients {
+        servers_in_arc(distinct, clients, narrower, other) < capped_minimum
+      }
     }
   }
 
   ring = Ring(servers, clients, minimum)
   subset = ring.subset(position)
-  proof ring.follows_layout(counted, position)
+  proof ring.follows_layout(distinct, position)
   prove subset.total_parts / weight == ring.width
   prove every server in servers {
     server.weight > 0 or every share in subset.shares { share.server != server.name }
@@ -226,17 +228,17 @@ pub fn one_client(servers: [Server], clients: Int, minimum: Int, position: Int) 
 
   prove every server in servers {
     parts_in(subset.shares, server.name)
-      == parts_in_arc(counted, clients, ring.width, position, server)
+      == parts_in_arc(distinct, clients, ring.width, position, server)
   }
 
   prove every zone: Text {
-    counted.sum(server => if server.zone == zone {
+    distinct.sum(server => if server.zone == zone {
       parts_in(subset.shares, server.name)
     } else {
       0
-    }) == ring.width * zone_weight(counted, zone)
+    }) == ring.width * zone_weight(distinct, zone)
   } by {
-    ring.zone_gets_its_share(counted, position, zone)
+    ring.zone_gets_its_share(distinct, position, zone)
   }
 
   subset

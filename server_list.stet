@@ -4,19 +4,19 @@ part of subsets
 // Checks the list, and returns the servers that take traffic, once each, in the order that all
 // clients share.
 fn active_servers(servers: [Server]) -> List<Server> fails Problem {
-  spec counted = first_entries(servers)
+  spec distinct = first_entries(servers)
 
   claim succeeds == has_no_bad_server(servers)
   claim if fails problem { blames_first_bad_server(problem, servers) }
   claim if succeeds { is_sorted_by_name(result) and has_distinct_names(result) }
   claim if succeeds { are_active_of(result, servers) }
   claim if succeeds {
-    is_permutation(result, counted.filter(server => server.weight > 0))
+    is_permutation(result, distinct.filter(server => server.weight > 0))
   }
 
-  claim if succeeds { result.size == counted.count(server => server.weight > 0) }
+  claim if succeeds { result.size == distinct.count(server => server.weight > 0) }
   claim if succeeds {
-    result.sum(server => server.weight) == counted.sum(server => server.weight)
+    result.sum(server => server.weight) == distinct.sum(server => server.weight)
   }
 
   var sorted = servers.sorted_by(server => server.name[..]), has_repeats = false

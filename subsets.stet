@@ -9,7 +9,7 @@ pub module
 
 part arcs, layout, server_list, traffic, width
 part proofs/agreement, proofs/balance, proofs/circles, proofs/few
-part proofs/layout, proofs/outage, proofs/picks, proofs/reach, proofs/repeats
+part proofs/layout, proofs/outage, proofs/picks, proofs/repeats, proofs/width
 
 import ./zone_list { ZoneList }
 
@@ -70,7 +70,7 @@ pub type Ring {
   claim @total_weight == @servers.sum(server => server.weight)
   claim are_stretches_of(@stretches, @servers, @clients)
   claim every stretch in @stretches {
-    stretch.to <= stretch.slot * @clients and stretch.slot <= @total_weight
+    stretch.to <= stretch.slot_length * @clients and stretch.slot_length <= @total_weight
   }
   claim @is_one_zone == are_in_one_zone(@servers)
   claim 0 <= @minimum <= @servers.size and is_narrowest(@stretches, @clients, @width, @minimum)
@@ -79,18 +79,18 @@ pub type Ring {
 // every client reaches `minimum` of them. A server that's listed again counts once, and is refused
 // if its entries conflict.
 pub fn Ring.new(servers: [Server], clients: Int, minimum: Int) -> Ring fails Problem {
-  spec counted = first_entries(servers)
-  spec weight = counted.sum(server => server.weight)
+  spec distinct = first_entries(servers)
+  spec weight = distinct.sum(server => server.weight)
 
   claim terminates
   claim never panics
   claim succeeds == is_acceptable(servers, clients, minimum)
   claim if succeeds {
     are_active_of(result.servers, servers)
-      and result.is_made_from(counted)
+      and result.is_made_from(distinct)
       and result.total_weight == weight
       and result.clients == clients
-      and result.minimum == min(minimum, counted.count(server => server.weight > 0))
+      and result.minimum == min(minimum, distinct.count(server => server.weight > 0))
   }
 
   // A problem that's reported is really there, and is the first in this order.
@@ -116,17 +116,25 @@ pub fn Ring.new(servers: [Server], clients: Int, minimum: Int) -> Ring fails Pro
   }
 
   proof circles_are_filled(stretches, active, clients)
-  reach = min(minimum, active.size)
-  width = if reach == 0 {
+  capped_minimum = min(minimum, active.size)
+  width = if capped_minimum == 0 {
     1
   } else if is_one_zone {
     proof one_circle_is_in_order(stretches, active, clients)
-    narrowest_on_one_circle(stretches, clients, reach)
+    narrowest_on_one_circle(stretches, clients, capped_minimum)
   } else {
-    narrowest_on_circles(stretches, clients, reach)
+    narrowest_on_circles(stretches, clients, capped_minimum)
   }
 
-  Ring { servers: active, total_weight, clients, minimum: reach, width, stretches, is_one_zone }
+  Ring {
+    servers: active,
+    total_weight,
+    clients,
+    minimum: capped_minimum,
+    width,
+    stretches,
+    is_one_zone,
+  }
 }
 
 // Returns the servers of the client at `position`, which counts from 0.
@@ -134,9 +142,7 @@ pub fn Ring.subset(self, position: Int) -> Subset fails Problem {
   claim terminates
   claim succeeds == (0 <= position < @clients)
   claim if fails problem { problem == :position_out_of_range(position) }
-  claim if succeeds {
-    result.shares.size == @servers_in_reach(position) >= @minimum
-  }
+  claim if succeeds { result.shares.size == @servers_reached(position) >= @minimum }
 
   claim if succeeds { result.total_parts == @width * @total_weight }
   claim if succeeds {
@@ -175,7 +181,7 @@ pub fn Ring.subset(self, position: Int) -> Subset fails Problem {
     }
 
     proof pieces_make_arc(stretch, @clients, position, @width)
-    prove stretch.slot * @clients <= Int.max_value()
+    prove stretch.slot_length * @clients <= Int.max_value()
     prove every share in shares { share.server < @servers[i].name }
     if stretch.meets(position, end) or stretch.meets(0, wrapped_end) {
       parts = stretch.overlap(position, end) + stretch.overlap(0, wrapped_end)
@@ -199,7 +205,7 @@ pub spec fn Ring.length_in_arc(self, i: Int, position: Int) -> Int {
 }
 
 // How many servers are in that arc.
-pub spec fn Ring.servers_in_reach(self, position: Int) -> Int {
+pub spec fn Ring.servers_reached(self, position: Int) -> Int {
   servers_reached(@stretches, @clients, position, @width)
 }
 

@@ -7,7 +7,7 @@ test "servers are laid out by name, leaving out those of weight 0" {
   expect ring.servers == [Server { name: "a", weight: 1 }, Server { name: "c", weight: 3 }]
   expect ring.total_weight == 4
   expect ring.stretches
-    == [Stretch { from: 0, to: 5, slot: 4 }, Stretch { from: 5, to: 20, slot: 4 }]
+    == [Stretch { from: 0, to: 5, slot_length: 4 }, Stretch { from: 5, to: 20, slot_length: 4 }]
 }
 
 test "the circle can be as long as the largest Int, and no longer" {

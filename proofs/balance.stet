@@ -12,7 +12,7 @@ pub proof fn Ring.arcs_cover_evenly(self, i: Int) {
 
 // Widening every arc by one slot covers the circle once more.
 proof fn arcs_of_width(stretch: Stretch, clients: Int, width: Int) {
-  require stretch.to <= stretch.slot * clients, 0 <= width <= clients
+  require stretch.to <= stretch.slot_length * clients, 0 <= width <= clients
   claim range_list(0, clients).sum(p => arc_length(stretch, clients, p, width))
     == width * (stretch.to - stretch.from)
   decreases width

@@ -14,7 +14,7 @@ proof fn circles_are_filled(stretches: [Stretch], servers: [Server], clients: In
   require are_stretches_of(stretches, servers, clients), clients >= 1, servers.size >= 1
   require every server in servers { server.weight > 0 }
   claim fill_circles(stretches, clients)
-  claim every stretch in stretches { stretch.slot <= servers.sum(server => server.weight) }
+  claim every stretch in stretches { stretch.slot_length <= servers.sum(server => server.weight) }
 }
 
 proof fn one_circle_is_in_order(stretches: [Stretch], servers: [Server], clients: Int) {
@@ -29,13 +29,13 @@ proof fn one_circle_is_in_order(stretches: [Stretch], servers: [Server], clients
     }
   } by {
     weight_in_grows(servers[..i], servers[0].zone, j)
-    prove stretches[j].slot == stretch.slot and stretches[j].to <= stretch.from
+    prove stretches[j].slot_length == stretch.slot_length and stretches[j].to <= stretch.from
     slots_keep_order(stretches[j], stretch)
   }
 }
 
 proof fn slots_keep_order(a: Stretch, b: Stretch) {
-  require a.slot == b.slot, a.to <= b.from
+  require a.slot_length == b.slot_length, a.to <= b.from
   claim a.first_slot() <= b.first_slot() and a.end_slot() <= b.end_slot()
 }
 
@@ -54,11 +54,12 @@ spec fn Ring.length_in_zone(self, zone: Str, position: Int, width: Int, upto: In
 proof fn Ring.stretches_join_up(self, zone: Str, position: Int, width: Int, upto: Int) {
   require 0 <= position < @clients, 0 <= width <= @clients, 0 <= upto <= @servers.size
 
-  spec slot = weight_in(@servers, zone)
+  spec slot_length = weight_in(@servers, zone)
   spec point = weight_in(@servers[..upto], zone) * @clients
-  spec end = (position + width) * slot
+  spec end = (position + width) * slot_length
   claim @length_in_zone(zone, position, width, upto)
-    == max(min(point, end) - position * slot, 0) + max(min(point, end - slot * @clients), 0)
+    == max(min(point, end) - position * slot_length, 0)
+      + max(min(point, end - slot_length * @clients), 0)
 
   decreases upto
 
@@ -118,11 +119,14 @@ proof fn Ring.arc_is_covered(self, position: Int, width: Int) {
 
 // The two pieces that `subset` looks at are the whole arc.
 proof fn pieces_make_arc(stretch: Stretch, clients: Int, position: Int, width: Int) {
-  require stretch.to <= stretch.slot * clients, 0 <= position < clients, 1 <= width <= clients
+  require stretch.to <= stretch.slot_length * clients,
+    0 <= position < clients,
+    1 <= width <= clients
 
+  spec slot_length = stretch.slot_length
   spec end = position + min(width, clients - position)
   spec wrapped_end = width - (end - position)
   claim arc_length(stretch, clients, position, width)
-    == max(min(stretch.to, end * stretch.slot) - max(stretch.from, position * stretch.slot), 0)
-      + max(min(stretch.to, wrapped_end * stretch.slot) - stretch.from, 0)
+    == max(min(stretch.to, end * slot_length) - max(stretch.from, position * slot_length), 0)
+      + max(min(stretch.to, wrapped_end * slot_length) - stretch.from, 0)
 }

@@ -10,7 +10,7 @@ pub proof fn Ring.reaches_few(self, position: Int, zones: [Text], lightest: Int,
     lightest <= server.weight <= heaviest and zones.has(server.zone)
   }
 
-  claim (@servers_in_reach(position) - 2 * zones.size) * lightest * @clients
+  claim (@servers_reached(position) - 2 * zones.size) * lightest * @clients
     < @total_weight + max(@minimum - 1, 0) * heaviest * @clients
 
   shortest = lightest * @clients
@@ -28,7 +28,7 @@ pub proof fn Ring.reaches_few(self, position: Int, zones: [Text], lightest: Int,
       length_is_at_most(@stretches, @clients, other, @width - 1, longest)
     }
 
-    prove not all_reach(@stretches, @clients, @width - 1, @minimum)
+    prove not is_wide_enough(@stretches, @clients, @width - 1, @minimum)
     prove (@width - 1) * @total_weight <= (@minimum - 1) * longest
   }
 
@@ -36,10 +36,10 @@ pub proof fn Ring.reaches_few(self, position: Int, zones: [Text], lightest: Int,
   prove zones.has(@servers[0].zone)
   prove range_list(0, @servers.size)
       .count(i => zones.has(@servers[i].zone) and @length_in_arc(i, position) > 0)
-    == @servers_in_reach(position)
+    == @servers_reached(position)
   prove @servers.sum(server => if zones.has(server.zone) { server.weight } else { 0 })
     == @total_weight
-  prove (@servers_in_reach(position) - 2 * zones.size) * shortest < @width * @total_weight
+  prove (@servers_reached(position) - 2 * zones.size) * shortest < @width * @total_weight
 }
 
 proof fn length_is_at_most(
@@ -102,13 +102,14 @@ proof fn Ring.count_in_zone(self, zone: Str, position: Int, shortest: Int, upto:
   require 0 <= position < @clients, shortest >= 1, 0 <= upto <= @servers.size
   require every stretch in @stretches { shortest <= stretch.to - stretch.from }
 
-  spec slot = weight_in(@servers, zone)
+  spec slot_length = weight_in(@servers, zone)
   spec point = weight_in(@servers[..upto], zone) * @clients
-  spec end = (position + @width) * slot
-  spec lap = slot * @clients
+  spec end = (position + @width) * slot_length
+  spec lap = slot_length * @clients
   spec reached =
     range_list(0, upto).count(i => @servers[i].zone == zone and @length_in_arc(i, position) > 0)
-  spec cuts = Int(position * slot < point) + Int((if end < lap { end } else { end - lap }) < point)
+  spec cuts =
+    Int(position * slot_length < point) + Int((if end < lap { end } else { end - lap }) < point)
 
   claim @length_in_zone(zone, position, @width, upto) >= reached * shortest - cuts * (shortest - 1)
 

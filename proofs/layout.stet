@@ -8,7 +8,7 @@ pub proof fn Ring.follows_layout(self, servers: [Server], position: Int) {
     @length_in_arc(i, position) == parts_in_arc(servers, @clients, @width, position, server)
   }
 
-  claim @servers_in_reach(position) == servers_in_arc(servers, @clients, @width, position)
+  claim @servers_reached(position) == servers_in_arc(servers, @clients, @width, position)
   claim every narrower in 1..@width {
     any other in 0..@clients {
       servers_in_arc(servers, @clients, narrower, other) < @minimum
@@ -59,7 +59,7 @@ proof fn Ring.same_arc(self, servers: [Server], width: Int, position: Int) {
 proof fn Ring.stretch_follows_layout(self, servers: [Server], i: Int) {
   require @is_made_from(servers), 0 <= i < @servers.size
   claim @stretches[i].from == weight_before_in_zone(servers, @servers[i]) * @clients
-  claim @stretches[i].slot == zone_weight(servers, @servers[i].zone)
+  claim @stretches[i].slot_length == zone_weight(servers, @servers[i].zone)
 
   // On the ring, the servers with earlier names are just the first i.
   server = @servers[i]

@@ -14,16 +14,16 @@ proof fn dedup_leaves_each_name(sorted: [Server]) {
 proof fn active_are_first_entries(active: [Server], servers: [Server]) {
   require has_no_bad_server(servers), has_distinct_names(active), are_active_of(active, servers)
 
-  spec counted = first_entries(servers)
-  spec positive = counted.filter(server => server.weight > 0)
-  claim has_no_negative_weight(counted) and is_permutation(active, positive)
+  spec distinct = first_entries(servers)
+  spec positive = distinct.filter(server => server.weight > 0)
+  claim has_no_negative_weight(distinct) and is_permutation(active, positive)
 
-  prove are_active_of(active, counted)
+  prove are_active_of(active, distinct)
   prove every server in active + positive {
     active.count_of(server) == positive.count_of(server)
   } by {
     is_listed_once(active, server)
-    is_listed_once(counted, server)
+    is_listed_once(distinct, server)
   }
 }
 
