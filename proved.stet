@@ -1,5 +1,5 @@
-// The promises that are about all of the clients at once. This file is only here for its proofs,
-// and the package's users can't import it.
+// The promises that take more than one call to state: first about a whole fleet, and then about one
+// client. This file is only here for its proofs, and the package's users can't import it.
 import ./subsets {
   Ring, Server, Subset, first_entries, is_acceptable, parts_in, parts_in_arc, servers_in_arc,
   weight_left, zone_weight,

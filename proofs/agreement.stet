@@ -1,24 +1,9 @@
 // Why neither the order of the server list nor its repeats make a difference.
 part of subsets
 
-// Clients that were given the same servers in different orders lay out the same ring, or else are
-// both refused, with the same problem.
-pub proof fn order_is_ignored(a: [Server], b: [Server], clients: Int, minimum: Int) {
-  require is_permutation(a, b)
-  claim (Ring.new(a, clients, minimum) succeeds) == (Ring.new(b, clients, minimum) succeeds)
-  claim if Ring.new(a, clients, minimum) fails one {
-    if Ring.new(b, clients, minimum) fails other { one == other }
-  }
-
-  claim if Ring.new(a, clients, minimum) returns one {
-    if Ring.new(b, clients, minimum) returns other { identical(one, other) }
-  }
-
-  repeats_are_ignored(a, b, clients, minimum)
-}
-
-// So do clients that were given the same entries, each any number of times.
-pub proof fn repeats_are_ignored(a: [Server], b: [Server], clients: Int, minimum: Int) {
+// Clients that were given the same entries, in any order and each any number of times, lay out the
+// same ring, or else are both refused, with the same problem.
+pub proof fn order_and_repeats_are_ignored(a: [Server], b: [Server], clients: Int, minimum: Int) {
   require every server in a { b.has(server) }
   require every server in b { a.has(server) }
   claim (Ring.new(a, clients, minimum) succeeds) == (Ring.new(b, clients, minimum) succeeds)
