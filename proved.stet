@@ -226,6 +226,11 @@ pub fn one_client(servers: [Server], clients: Int, minimum: Int, position: Int) 
     server.weight > 0 or parts_in(subset.shares, server.name) == 0
   }
 
+  // The next step takes a long search unless it's told that no arc has a server of weight 0.
+  prove every server in servers {
+    server.weight > 0 or parts_in_arc(distinct, clients, ring.width, position, server) == 0
+  }
+
   prove every server in servers {
     parts_in(subset.shares, server.name)
       == parts_in_arc(distinct, clients, ring.width, position, server)
