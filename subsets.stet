@@ -169,7 +169,6 @@ pub fn Ring.subset(self, position: Int) -> Subset fails Problem {
     invariant shares.sum(share => share.parts)
       == @stretches[..i].sum(each => arc_length(each, @clients, position, @width))
     invariant zones.items.size == shares.size
-    invariant shares.size == servers_reached(@stretches[..i], @clients, position, @width)
     invariant every k, share in shares {
       any j in 0..i {
         @servers[j].name == share.server and @servers[j].zone == zones.items[k]
@@ -181,7 +180,6 @@ pub fn Ring.subset(self, position: Int) -> Subset fails Problem {
     }
 
     proof pieces_make_arc(stretch, @clients, position, @width)
-    prove stretch.slot_length * @clients <= Int.max_value()
     prove every share in shares { share.server < @servers[i].name }
     if stretch.meets(position, end) or stretch.meets(0, wrapped_end) {
       parts = stretch.overlap(position, end) + stretch.overlap(0, wrapped_end)

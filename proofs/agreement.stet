@@ -56,9 +56,7 @@ proof fn same_total_weight(servers: [Server], longer: [Server]) {
 
   spec active = first_entries(servers).filter(server => server.weight > 0)
   prove has_distinct_names(active) and are_active_of(active, servers)
-  prove are_active_of(active, longer)
   active_are_first_entries(active, longer)
-  prove active.sum(server => server.weight) == first_entries(servers).sum(server => server.weight)
   prove active.sum(server => server.weight) == first_entries(longer).sum(server => server.weight)
 }
 

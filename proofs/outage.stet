@@ -30,11 +30,6 @@ pub proof fn Subset.outages_add_up(self, first: [Text], second: [Text], both: [T
   }
 
   if @without(first) returns rest {
-    prove every share in @shares {
-      @is_down(share.server, first)
-        or rest.is_down(share.server, second) == @is_down(share.server, second)
-    }
-
     filters_join(
       @shares,
       share => not @is_down(share.server, first),
@@ -125,12 +120,4 @@ proof fn parts_by_server(shares: [Share], servers: [Server]) {
   }
 
   claim servers.sum(server => parts_in(shares, server.name)) == shares.sum(share => share.parts)
-
-  sum_by_rows_or_columns(
-    servers,
-    shares,
-    (server, share) => if share.server == server.name { share.parts } else { 0 },
-    server => parts_in(shares, server.name),
-    share => share.parts,
-  )
 }

@@ -22,6 +22,7 @@ proof fn active_are_first_entries(active: [Server], servers: [Server]) {
   prove every server in active + positive {
     active.count_of(server) == positive.count_of(server)
   } by {
+    // Neither list has a server twice, so it only matters that they have the same ones.
     is_listed_once(active, server)
     is_listed_once(distinct, server)
   }
