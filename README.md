@@ -186,7 +186,7 @@ Run these in the package's folder.
 
 A change has to pass `stet prove --thorough` and `stet test --thorough --scripts`, and to keep the rules in NOTES.md.
 
-**tests/** has the tests, with a file for each subject, and their shared helpers in tests/helpers.tests. They see only what a user of the package does. The few that need its private names are in subsets.tests, and the model is in model.tests. **test/** has scripts, which are whole programs that check and time the package on large input.
+**tests/** has the tests, with a file for each subject, and their shared helpers in tests/helpers.tests. They use only the package's public names. The few that need its private ones are in subsets.tests, and the model is in model.tests. **test/** has scripts, which are whole programs that check and time the package on large input.
 
 The code starts at subsets.stet, which has the ring. server_list.stet checks the caller's list, arcs.stet lays it out, and width.stet finds the width. traffic.stet has a subset's calls, and zone_list.stet stores its zones.
 
